@@ -1,0 +1,7 @@
+code,name,max_axles,fare
+MOTO,Motorcycle,2,1.50
+CAR,Car,2,3.00
+CARTR,Car with trailer,4,4.50
+BUS,Bus or coach,3,6.00
+TRUCK,Rigid truck,4,9.00
+HEAVY,Articulated truck,,14.00

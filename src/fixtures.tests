@@ -1,0 +1,16 @@
+// The lane that the tests share.
+import ./classes { Class, ClassTable }
+
+pub const classes_csv: Str = """
+  code,name,max_axles,fare
+  MOTO,Motorcycle,2,1.50
+  CAR,Car,2,3.00
+  CARTR,Car with trailer,4,4.50
+  BUS,Bus or coach,3,6.00
+  TRUCK,Rigid truck,4,9.00
+  HEAVY,Articulated truck,,14.00
+  """
+
+pub fn lane() -> ClassTable { ClassTable.parse(classes_csv) }
+
+pub fn class(code: Str) -> Class { lane().find(code) else panic("the test names a real class") }
