@@ -1,5 +1,6 @@
 // The lane that the tests share.
-import ./classes { Class, ClassTable }
+import ./classes { Class, ClassTable, Code }
+import ./rules { Vehicle }
 
 pub const classes_csv: Str = """
   code,name,max_axles,fare
@@ -14,3 +15,7 @@ pub const classes_csv: Str = """
 pub fn lane() -> ClassTable { ClassTable.parse(classes_csv) }
 
 pub fn class(code: Str) -> Class { lane().find(code) else panic("the test names a real class") }
+
+pub fn vehicle(id: Code, sensed: Str, axles: Size) -> Vehicle {
+  Vehicle { id, sensed: class(sensed), axles }
+}

@@ -1,0 +1,58 @@
+// Which classes a vehicle may be charged as.
+import ./classes { Class, Code }
+
+// What the sensors reported about one vehicle.
+pub data Vehicle { id: Code, sensed: Class, axles: Size }
+
+// Why a class was lowered. The audit file has the case's name, and the menu shows its label.
+pub table Reason | label: Str {
+  height_misread | "Height misread (roof load, aerial)"
+  axles_misread  | "Axles miscounted"
+  two_vehicles   | "Two vehicles sensed as one"
+  permit         | "Permit or exemption shown"
+  supervisor     | "Supervisor's instruction"
+}
+
+pub type Verdict = allowed | needs_reason | too_many_axles(max_axles: Size)
+
+// Says whether the vehicle may be charged as this class.
+pub fn judge(vehicle: Vehicle, class: Class) -> Verdict {
+  // Only a downward override is held up, and it's refused exactly when there are too many axles.
+  claim (result is :allowed)
+    == (class.rank >= vehicle.sensed.rank and class.fare >= vehicle.sensed.fare)
+  claim (result is :too_many_axles(_))
+    == (result is not :allowed and class.max_axles is some(limit) and vehicle.axles > limit)
+
+  is_lower = class.rank < vehicle.sensed.rank or class.fare < vehicle.sensed.fare
+  if not is_lower { return :allowed }
+  if class.max_axles is some(limit) and vehicle.axles > limit { return :too_many_axles(limit) }
+  :needs_reason
+}
+
+// A class that a vehicle may be charged as. Nothing else can be written to the audit file.
+pub type Decision {
+  pub readonly vehicle: Vehicle,
+  pub readonly charged: Class,
+  pub readonly reason: Reason?,
+}
+  // A lower class has a reason, and room for the measured axles.
+  claim if @charged.rank < @vehicle.sensed.rank {
+    @reason is not none and has_room(@charged, @vehicle)
+  }
+  // However the table is ordered, the lane never takes less than the sensed fare without those.
+  claim if @charged.fare < @vehicle.sensed.fare {
+    @reason is not none and has_room(@charged, @vehicle)
+  }
+
+spec fn has_room(class: Class, vehicle: Vehicle) -> Bool {
+  if class.max_axles is some(limit) { vehicle.axles <= limit } else { true }
+}
+
+pub fn Decision.new(take vehicle: Vehicle, take charged: Class, reason: Reason?) -> Decision {
+  proved require judge(vehicle, charged)
+    == if reason is none { Verdict.allowed } else { Verdict.needs_reason }
+
+  Decision { vehicle, charged, reason }
+}
+
+pub fn Decision.is_correction(self) -> Bool { @charged != @vehicle.sensed }
