@@ -1,0 +1,109 @@
+// The audit file's lines, and what they add up to.
+import csv
+import ./classes { Code, Fare, Money }
+import ./rules { Decision, Reason }
+
+// One line of the audit file. The fare comes last, so a line that was cut short can't look whole.
+pub data Entry {
+  time: Moment,
+  vehicle: Code,
+  axles: Size,
+  sensed: Code,
+  charged: Code,
+  reason: Reason?,
+  fare: Fare,
+}
+
+pub Entry is csv.Csv { is_saved = true }
+
+pub fn Entry.of(decision: Decision, time: Moment) -> Entry {
+  claim result.records(decision) and result.time == time
+
+  Entry {
+    time,
+    vehicle: decision.vehicle.id,
+    axles: decision.vehicle.axles,
+    sensed: decision.vehicle.sensed.code,
+    charged: decision.charged.code,
+    reason: decision.reason,
+    fare: decision.charged.fare,
+  }
+}
+
+pub spec fn Entry.records(self, decision: Decision) -> Bool {
+  @vehicle == decision.vehicle.id
+    and @axles == decision.vehicle.axles
+    and @sensed == decision.vehicle.sensed.code
+    and @charged == decision.charged.code
+    and @reason == decision.reason
+    and @fare == decision.charged.fare
+}
+
+pub fn header() -> Text { csv.column_names<Entry>().join(",") + "\n" }
+
+pub fn Entry.line(self) -> Text {
+  var writer = csv.Writer.for_programs(',', line_ending: :lf)
+  writer.use_header(csv.column_names<Entry>())
+  writer.write_record(self) catch e { panic("every field of an entry has a column: {e}") }
+  writer.take_text()
+}
+
+// A shift's entries, in the order of the file.
+pub type Ledger {
+  pub readonly entries: List<Entry> = [],
+  pub readonly total: Money = 0,
+  by_vehicle: Map<Text, Entry> = Map(),
+}
+  claim @total == @entries.sum(entry => entry.fare)
+  claim every entry in @entries { @by_vehicle.has(entry.vehicle) }
+
+pub table LedgerError | message: Str {
+  not_audit_file      | "it doesn't start with an audit file's header"
+  total_too_large     | "the shift total is too large to count"
+}
+
+pub LedgerError is Shown {
+  fn text(self) -> Text { @message }
+}
+
+pub fn Ledger.new() -> Ledger { Ledger {} }
+
+pub fn Ledger.parse(contents: [u8]) -> Ledger {
+  // Every row counts, once.
+  claim if succeeds {
+    any csv.decode<Entry>(_, _, _) returned rows { result.entries == rows }
+  }
+
+  // New lines are written in the header's order, so no other order will do.
+  text = contents.utf8_lossy()
+  if csv.named_reader(text, ',').names != csv.column_names<Entry>() {
+    fail LedgerError.not_audit_file
+  }
+
+  rows = csv.decode<Entry>(text, ',')
+  var ledger = Ledger.new()
+  for at, entry in rows {
+    invariant ledger.entries == rows[..at]
+
+    ledger.add(entry)
+  }
+
+  ledger
+}
+
+pub fn Ledger.add(edit self, entry: Entry) {
+  claim @entries == if succeeds { old @entries + [entry] } else { old @entries }
+
+  @total = @total.checked_add(entry.fare) else fail LedgerError.total_too_large
+  @entries.push(entry)
+  @by_vehicle[entry.vehicle] = entry
+}
+
+// Returns the vehicle's entry, if it has been charged.
+pub fn Ledger.find(self, vehicle: Str) -> Entry? {
+  claim if result is none {
+    every entry in @entries { entry.vehicle != vehicle }
+  }
+
+  @by_vehicle.get(vehicle)
+}

@@ -1,0 +1,56 @@
+import csv
+import ./fixtures { class, vehicle }
+
+const first_line: Str = "time,vehicle,axles,sensed,charged,reason,fare\n"
+
+fn entry_for(id: Code, fare: Fare) -> Entry {
+  Entry {
+    time: Moment.epoch(),
+    vehicle: id,
+    axles: 2,
+    sensed: "CAR",
+    charged: "CAR",
+    reason: none,
+    fare,
+  }
+}
+
+test "a line keeps the sensed class beside the charged one" {
+  decision = Decision.new(vehicle("17", "BUS", 2), class("CAR"), :height_misread)
+  expect header() == first_line
+  expect Entry.of(decision, Moment.epoch()).line()
+    == "1970-01-01T00:00:00.000Z,17,2,BUS,CAR,height_misread,3.00\n"
+}
+
+test "lines read back as they were written, and add up" (rows: List<(u8, u32, Reason?)>) {
+  entries =
+    rows.map(((id, cents, reason)) => Entry { ..entry_for("{id}", Money.units(cents)), reason })
+  ledger = Ledger.parse(header() + entries.map(entry => entry.line()).join(""))
+  expect ledger.entries == entries
+  expect ledger.total.units == rows.sum(row => Int(row.1))
+}
+
+test "a vehicle is found only by its own id" {
+  ledger = Ledger.parse(header() + entry_for("17", 3).line())
+  expect ledger.find("17") == entry_for("17", 3)
+  expect ledger.find("1") is none
+}
+
+test "another kind of file is refused" {
+  contents = each("code,name,max_axles,fare\n", "time,vehicle,axles,charged,sensed,reason,fare\n")
+  expect Ledger.parse(contents) fails LedgerError.not_audit_file
+}
+
+test "a damaged line is refused, and not left out of the total" {
+  fare = each("", "3.0x", "-3.00")
+  expect Ledger.parse(
+    "{first_line}1970-01-01T00:00:00Z,17,2,CAR,CAR,,{fare}\n"
+  ) fails csv.RecordError { line: 2, .. }
+}
+
+test "a total that can't be counted is refused" {
+  var ledger = Ledger.new()
+  ledger.add(entry_for("1", Money.units(Int.max_value())))
+  expect ledger.add(entry_for("2", 0.01)) fails LedgerError.total_too_large
+  expect ledger.entries.size == 1
+}
