@@ -1,0 +1,87 @@
+// The shift's audit file, which is the only record of what has been charged.
+import io
+import ./classes { Money }
+import ./ledger { Entry, Ledger }
+import ./rules { Decision }
+
+pub data Summary { vehicles: Size, total: Money }
+
+pub port Audit {
+  // `written` means that the line is on the disk. A vehicle that has a line doesn't get another.
+  append(decision: Decision) keeps within forever
+    -> written(Entry) | already_charged(Entry) | failed(Text)
+
+  find(vehicle: Str) within forever -> charged(Entry) | not_charged | failed(Text)
+  summarize() within forever -> summary(Summary) | failed(Text)
+}
+
+// `known` saves reading the file for each vehicle. It's only trusted while `bookmark` shows that
+// the file hasn't changed, and a turn that fails leaves no bookmark.
+pub type AuditFile { path: Path, known: Ledger, bookmark: io.Bookmark? }
+
+// Creates the file if it's missing, and fails if it's damaged or can't be written.
+pub fn AuditFile.open(take path: Path) -> AuditFile {
+  var file = AuditFile { path, known: Ledger.new(), bookmark: none }
+  file.refresh()
+  file
+}
+
+pub AuditFile is Audit {
+  fn append(edit self, decision: Decision) -> Audit.append {
+    @write(decision) catch e { :failed("{e}") }
+  }
+
+  fn find(edit self, vehicle: Str) -> Audit.find {
+    @refresh() catch e { return :failed("{e}") }
+    if @known.find(vehicle) is some(entry) { :charged(entry) } else { :not_charged }
+  }
+
+  fn summarize(edit self) -> Audit.summarize {
+    @bookmark = none  // A bookmark can miss an edit that keeps the size, so read the file itself.
+    @refresh() catch e { return :failed("{e}") }
+    :summary(Summary { vehicles: @known.entries.size, total: @known.total })
+  }
+}
+
+fn AuditFile.write(edit self, decision: Decision) -> Audit.append {
+  claim if succeeds and result is :written(entry) {
+    entry.records(decision) and store(entry: entry) returned _
+  }
+
+  var log = @begin_turn()
+  if @known.find(decision.vehicle.id) is some(earlier) { return :already_charged(earlier) }
+
+  entry = Entry.of(decision, Clock.now())
+  @known.add(entry)  // This comes first, so that a fare that the total can't hold isn't written.
+  store(edit log, entry)
+  @bookmark = log.into_bookmark()
+  :written(entry)
+}
+
+fn store(edit log: io.Appender, entry: Entry) {
+  claim if succeeds {
+    log.added == old log.added + entry.line().bytes and log.synced_size == log.size
+  }
+
+  log.add(entry.line())
+  log.sync()
+}
+
+fn AuditFile.refresh(edit self) { @bookmark = @begin_turn().into_bookmark() }
+
+// Locks the file until the result is dropped, and brings `known` up to date.
+fn AuditFile.begin_turn(edit self) -> io.Appender {
+  var log = io.open_appender(@path, @bookmark.take())
+  if log.change is not :same { @known = load(edit log) }
+  log
+}
+
+fn load(edit log: io.Appender) -> Ledger {
+  if log.size == 0 { log.add(ledger.header()) }
+  loaded = Ledger.parse(log.file.read_all())
+
+  // A console that was killed may not have synced its last line, which is about to count as
+  // charged.
+  log.sync()
+  loaded
+}

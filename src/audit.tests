@@ -1,0 +1,58 @@
+import io
+import system { FakeDisk }
+import ./fixtures { class, vehicle }
+
+with Fs, Disk, FileInfo, FileControl = FakeDisk.new()
+
+const path: Path = "shift.csv"
+
+fn confirmed(id: classes.Code, code: Str) -> Decision {
+  Decision.new(vehicle(id, code, 2), class(code), none)
+}
+
+fn charge(id: classes.Code, code: Str) -> Entry {
+  :written(entry) = Audit.append(confirmed(id, code)) else panic("the line wasn't written")
+  entry
+}
+
+test "a new file has just the header" with Audit = AuditFile.open(path) {
+  expect io.read_text(path) == ledger.header()
+  expect Audit.summarize() == :summary(Summary { vehicles: 0, total: 0 })
+}
+
+test "written lines survive a power cut" with Audit = AuditFile.open(path) {
+  lines = charge("1", "CAR").line() + charge("2", "BUS").line()
+  Disk.restart(each(0..10))
+  expect io.read_text(path) == ledger.header() + lines
+  expect Audit.summarize() == :summary(Summary { vehicles: 2, total: 9 })
+}
+
+test "a vehicle that another console charged isn't charged again"
+    with Audit = AuditFile.open(path) {
+  expect Audit.find("1") == :not_charged
+  entry = with Audit = AuditFile.open(path) { charge("1", "CAR") }
+  expect Audit.append(confirmed("1", "BUS")) == :already_charged(entry)
+  expect Audit.find("1") == :charged(entry)
+  expect io.read_text(path) == ledger.header() + entry.line()
+}
+
+test "the total follows an edit to the file" with Audit = AuditFile.open(path) {
+  _ = charge("1", "CAR")
+  Fs.files["shift.csv"] = io.read(path).replace("3.00", "2.00")
+  expect Audit.summarize() == :summary(Summary { vehicles: 1, total: 2 })
+}
+
+test "a line that couldn't be written doesn't count" with Audit = AuditFile.open(path) {
+  Fs.free_bytes = each(0, 10)
+  expect Audit.append(confirmed("1", "CAR")) is :failed(_)
+  expect Audit.find("1") == :not_charged
+  expect io.read_text(path) == ledger.header()
+}
+
+test "a fare that the total can't hold isn't written" with Audit = AuditFile.open(path) {
+  line = charge("1", "CAR").line()
+  dear = classes.Class { ..class("CAR"), fare: Money.units(Int.max_value()) }
+  expect Audit.append(Decision.new(vehicle("2", "CAR", 2), dear, none))
+    == :failed("the shift total is too large to count")
+  expect io.read_text(path) == ledger.header() + line
+}
