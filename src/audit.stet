@@ -76,9 +76,22 @@ fn AuditFile.begin_turn(edit self) -> io.Appender {
   log
 }
 
+// Reads the file, and makes it ready for the next line. A file that's refused is left as it was.
 fn load(edit log: io.Appender) -> Ledger {
-  if log.size == 0 { log.add(ledger.header()) }
-  loaded = Ledger.parse(log.file.read_all())
+  contents = log.file.read_all()
+  kept = ledger.without_unfinished_line(contents)
+  ending = if kept.is_empty() { ledger.header() } else if kept.ends_with("\n") { "" } else { "\n" }
+  loaded = Ledger.parse(concat([kept, ending]))
+
+  if kept.size < contents.size {
+    log.cut_to(kept.size)
+    log.sync()  // Otherwise a power cut could mix the removed bytes with the next ones.
+    Log.line(
+      "booth: removed an unfinished line from the audit file: {contents[kept.size..].utf8_lossy()}"
+    )
+  }
+
+  if not ending.is_empty() { log.add(ending) }
 
   // A console that was killed may not have synced its last line, which is about to count as
   // charged.

@@ -56,3 +56,43 @@ test "a fare that the total can't hold isn't written" with Audit = AuditFile.ope
     == :failed("the shift total is too large to count")
   expect io.read_text(path) == ledger.header() + line
 }
+
+const first: Str = "2027-01-07T09:00:00.000Z,1,2,CAR,CAR,,3.00\n"
+const second: Str = "2027-01-07T09:01:00.000Z,2,5,HEAVY,HEAVY,,14.00\n"
+
+// Returns what the file holds once it has been opened.
+fn reopened(contents: [u8]) -> Text {
+  io.save(path, contents)
+  _ = AuditFile.open(path)
+  io.read_text(path)
+}
+
+test "a line that was cut short is removed" {
+  whole = ledger.header() + first
+  torn = second.first_bytes(each(0..second.size - 1))
+  expect reopened(concat([whole, torn, List.filled(each(0, 5), u8(0))])) == whole
+}
+
+test "a last line with zeros in it is removed" {
+  var torn = copy second.bytes
+  torn[each(0..second.size - 1)] = 0
+  expect reopened(concat([ledger.header(), first, torn])) == ledger.header() + first
+}
+
+test "a line that lacks only its line break is kept" {
+  whole = ledger.header() + first + second
+  expect reopened(whole.trim_end()) == whole
+}
+
+test "a header that was cut short is written again" {
+  header = ledger.header()
+  expect reopened(header.first_bytes(each(0..=header.size))) == header
+  expect reopened(concat([[u8(0); 4], header.bytes[4..]])) == header
+}
+
+test "a file that's damaged or isn't an audit file is left alone" {
+  contents =
+    each("a note", "a note\nand more", "{ledger.header()}oops\n", "{ledger.header()}\0\n{first}")
+  expect reopened(contents) fails _
+  expect io.read_text(path) == contents
+}

@@ -107,3 +107,32 @@ pub fn Ledger.find(self, vehicle: Str) -> Entry? {
 
   @by_vehicle.get(vehicle)
 }
+
+// Returns the file without any last line that a crash left unfinished. Such a line is cut short, or
+// after a power cut has zeros in it, and its fare was never shown as charged. A line that lacks
+// only its line break is kept, since an editor may have saved the file that way.
+pub fn without_unfinished_line(contents: [u8]) -> [u8] {
+  written = contents[..(contents.find_last_where(byte => byte != 0) else -1) + 1]
+  at = (written.strip_suffix("\n") else written).find_last('\n') else {
+    return if is_unfinished_header(written) { [] } else { written }
+  }
+
+  last_line = written[at + 1..]
+  is_finished = not last_line.has(0) and (last_line.ends_with("\n") or has_whole_fare(last_line))
+  if is_finished { written } else { written[..at + 1] }
+}
+
+fn is_unfinished_header(line: [u8]) -> Bool {
+  whole = header()
+  if line == whole.bytes { return false }
+  for at, byte in line {
+    if byte != 0 and whole.get(at) != byte { return false }
+  }
+
+  true
+}
+
+fn has_whole_fare(line: [u8]) -> Bool {
+  fare = line.split(',').get(csv.column_names<Entry>().size - 1) else return false
+  fare.cut('.') is (_, some(cents)) and cents.size >= Money.places
+}
