@@ -1,0 +1,56 @@
+// What the attendant is asked and shown.
+import printf
+import ./classes { Class }
+import ./ledger { Entry }
+import ./rules { Decision, Reason, Vehicle }
+
+pub port Attendant {
+  ask_class(vehicle: Vehicle) within forever -> typed(Text) | stopped(Stop)
+  ask_reason() within forever -> chosen(Reason) | back | stopped(Stop)
+  confirm(decision: Decision) within forever -> yes | no | stopped(Stop)
+  show(notice: Notice)
+}
+
+// Why the console stops before the sensors do. Only `closed` is the attendant's own choice.
+pub type Stop = closed | interrupted | input_failed(Text) | audit_failed(Text)
+
+pub type Notice =
+  | arrived(Vehicle)
+  | unknown_class(choices: List<Class>)
+  | ambiguous_class(choices: List<Class>)
+  | too_many_axles(axles: Size, class: Class, max_axles: Size)
+  | not_corrected
+  | charged(Entry)
+  | already_charged(Entry)
+
+pub Notice is Shown {
+  fn text(self) -> Text {
+    match self {
+      :arrived(Vehicle { id, sensed, axles }) => "Vehicle {id}: sensed {describe(sensed)}, {axles.with_noun("axle", "axles")}, fare {sensed.fare}"
+      :unknown_class(choices) => "No such class. The classes are {codes(choices)}."
+      :ambiguous_class(choices) => "More than one class starts that way: {codes(choices)}."
+      :too_many_axles(axles, class, max_axles) => "Refused: {class.code} allows at most {max_axles.with_noun("axle", "axles")}, and the sensors measured {axles}."
+      :not_corrected => "Correction dropped. Nothing has been charged."
+      :charged(entry) => "Charged {entry.fare}: vehicle {entry.vehicle} as {charged_class(entry)}"
+      :already_charged(entry) =>
+        "Vehicle {entry.vehicle} was already charged {entry.fare} as {charged_class(entry)}"
+    }
+  }
+}
+
+pub fn confirmation_question(decision: Decision) -> Text {
+  sensed = decision.vehicle.sensed
+  "Charge {decision.charged.fare} as {describe(decision.charged)} instead of {sensed.fare} as {sensed.code}?"
+}
+
+fn describe(class: Class) -> Text { "{class.code} ({printf.replace_control_chars(class.name)})" }
+
+fn codes(choices: [Class]) -> Text { choices.map(class => "{class.code}").join(", ") }
+
+fn charged_class(entry: Entry) -> Text {
+  if entry.charged == entry.sensed {
+    entry.charged
+  } else {
+    "{entry.charged}, sensed {entry.sensed}"
+  }
+}

@@ -1,0 +1,106 @@
+import io
+import system { FakeDisk }
+import ./audit { AuditFile }
+import ./fixtures { lane, vehicle }
+
+// An attendant who closes the console, unless a test has given another answer.
+type FakeAttendant { shown: List<Text> = [] }
+
+FakeAttendant is Attendant {
+  fn ask_class(self, _vehicle: Vehicle) -> Attendant.ask_class { :stopped(:closed) }
+  fn ask_reason(self) -> Attendant.ask_reason { :stopped(:closed) }
+  fn confirm(self, _decision: Decision) -> Attendant.confirm { :stopped(:closed) }
+  fn show(edit self, notice: attendant.Notice) { @shown.push("{notice}") }
+}
+
+with Fs, Disk, FileInfo, FileControl = FakeDisk.new(),
+  Audit = AuditFile.open("shift.csv"),
+  Attendant = FakeAttendant {}
+
+fn will_type(lines: [Str]) {
+  for line in lines { Attendant.ask_class.answer_next(:typed(line)) }
+}
+
+// Returns the audit file's lines, without the header and the times.
+fn audited() -> List<Text> {
+  io.read_text("shift.csv").lines()[1..].map(line => copy line.cut(',').1 else "")
+}
+
+test "Enter, or the sensed code, charges the sensed class with no more questions" {
+  will_type([each("", " ", "bus", "B")])
+  serve(lane(), vehicle("7", "BUS", 2))
+  expect Attendant.shown == [
+    "Vehicle 7: sensed BUS (Bus or coach), 2 axles, fare 6.00",
+    "Charged 6.00: vehicle 7 as BUS",
+  ]
+  expect audited() == ["7,2,BUS,BUS,,6.00"]
+}
+
+test "a higher class is confirmed, and needs no reason" {
+  will_type(["tr"])
+  Attendant.confirm.answer_next(:yes)
+  serve(lane(), vehicle("7", "BUS", 2))
+  expect before Audit.append(made) { Attendant.confirm(made) returned :yes }
+  expect audited() == ["7,2,BUS,TRUCK,,9.00"]
+}
+
+test "each audit line is written before its fare is shown as charged" {
+  will_type(["", "car", "heavy"])
+  Attendant.ask_reason.answer_next(:chosen(:permit))
+  for _ in 0..2 { Attendant.confirm.answer_next(:yes) }
+  for id in ["1", "2", "3"] { serve(lane(), vehicle(id, "BUS", 2)) }
+
+  expect before Attendant.show(notice) {
+    if notice is :charged(entry) { Audit.append returned :written(entry) } else { true }
+  }
+
+  expect Attendant.show.calls.count(call => call.args.notice is :charged(_)) == 3
+  expect audited() == ["1,2,BUS,BUS,,6.00", "2,2,BUS,CAR,permit,3.00", "3,2,BUS,HEAVY,,14.00"]
+}
+
+test "a fare isn't shown as charged if its line can't be written" {
+  will_type([""])
+  Fs.free_bytes = 0
+  expect serve(lane(), vehicle("7", "BUS", 2)) fails :audit_failed(_)
+  expect Attendant.shown.size == 1 and audited().is_empty()
+}
+
+test "too many axles refuse a lower class before any reason is asked for" {
+  will_type(["car", ""])
+  serve(lane(), vehicle("7", "BUS", 3))
+  expect Attendant.shown[1] == "Refused: CAR allows at most 2 axles, and the sensors measured 3."
+  expect Attendant.ask_reason never called
+  expect audited() == ["7,3,BUS,BUS,,6.00"]
+}
+
+test "a correction with no reason, or that isn't confirmed, is dropped along with its reason" {
+  will_type(["car", "car", ""])
+  Attendant.ask_reason.answer_next(:back)
+  Attendant.ask_reason.answer_next(:chosen(:permit))
+  Attendant.confirm.answer_next(:no)
+  serve(lane(), vehicle("7", "BUS", 2))
+  expect Attendant.shown.count(line => line == "Correction dropped. Nothing has been charged.") == 2
+  expect audited() == ["7,2,BUS,BUS,,6.00"]
+}
+
+test "an unknown or ambiguous code lists the choices, and asks again" {
+  will_type(["van", "ca"])
+  expect serve(lane(), vehicle("7", "BUS", 2)) fails :closed
+  expect Attendant.shown[1..] == [
+    "No such class. The classes are MOTO, CAR, CARTR, BUS, TRUCK, HEAVY.",
+    "More than one class starts that way: CAR, CARTR.",
+  ]
+}
+
+test "closing the console at any question charges nothing" {
+  will_type(each(List<Str>(), ["car"], ["heavy"]))
+  expect serve(lane(), vehicle("7", "BUS", 2)) fails :closed
+  expect Audit.append never called
+}
+
+test "a vehicle that has been charged isn't asked about again" {
+  will_type([""])
+  for _ in 0..2 { serve(lane(), vehicle("7", "BUS", 2)) }
+  expect Attendant.shown[2..] == ["Vehicle 7 was already charged 6.00 as BUS"]
+  expect audited().size == 1
+}
