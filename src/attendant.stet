@@ -3,6 +3,7 @@ import printf
 import ./classes { Class }
 import ./ledger { Entry }
 import ./rules { Decision, Reason, Vehicle }
+import ./sensors { BadReading }
 
 pub port Attendant {
   ask_class(vehicle: Vehicle) within forever -> typed(Text) | stopped(Stop)
@@ -12,10 +13,28 @@ pub port Attendant {
 }
 
 // Why the console stops before the sensors do. Only `closed` is the attendant's own choice.
-pub type Stop = closed | interrupted | input_failed(Text) | audit_failed(Text)
+pub type Stop =
+  | closed
+  | interrupted
+  | input_failed(Text)
+  | sensors_failed(Text)
+  | audit_failed(Text)
+
+pub Stop is Shown {
+  fn text(self) -> Text {
+    match self {
+      :closed => "the console was closed"
+      :interrupted => "the console was interrupted"
+      :input_failed(problem) => "can't read the attendant's answer: {problem}"
+      :sensors_failed(problem) => "can't read the sensors: {problem}"
+      :audit_failed(problem) => "can't use the audit file: {problem}"
+    }
+  }
+}
 
 pub type Notice =
   | arrived(Vehicle)
+  | bad_reading(line_number: Int, problem: BadReading)
   | unknown_class(choices: List<Class>)
   | ambiguous_class(choices: List<Class>)
   | too_many_axles(axles: Size, class: Class, max_axles: Size)
@@ -27,6 +46,8 @@ pub Notice is Shown {
   fn text(self) -> Text {
     match self {
       :arrived(Vehicle { id, sensed, axles }) => "Vehicle {id}: sensed {describe(sensed)}, {axles.with_noun("axle", "axles")}, fare {sensed.fare}"
+      :bad_reading(line_number, problem) =>
+        "NOT CHARGED: sensor line {line_number}: {problem.message}"
       :unknown_class(choices) => "No such class. The classes are {codes(choices)}."
       :ambiguous_class(choices) => "More than one class starts that way: {codes(choices)}."
       :too_many_axles(axles, class, max_axles) => "Refused: {class.code} allows at most {max_axles.with_noun("axle", "axles")}, and the sensors measured {axles}."

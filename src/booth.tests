@@ -21,10 +21,7 @@ fn will_type(lines: [Str]) {
   for line in lines { Attendant.ask_class.answer_next(:typed(line)) }
 }
 
-// Returns the audit file's lines, without the header and the times.
-fn audited() -> List<Text> {
-  io.read_text("shift.csv").lines()[1..].map(line => copy line.cut(',').1 else "")
-}
+fn audited() -> List<Text> { fixtures.without_times(io.read_text("shift.csv")) }
 
 test "Enter, or the sensed code, charges the sensed class with no more questions" {
   will_type([each("", " ", "bus", "B")])

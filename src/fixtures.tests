@@ -19,3 +19,8 @@ pub fn class(code: Str) -> Class { lane().find(code) else panic("the test names 
 pub fn vehicle(id: Code, sensed: Str, axles: Size) -> Vehicle {
   Vehicle { id, sensed: class(sensed), axles }
 }
+
+// Returns an audit file's lines, without the header and the times.
+pub fn without_times(contents: Str) -> List<Text> {
+  contents.lines()[1..].map(line => copy line.cut(',').1 else "")
+}

@@ -1,20 +1,45 @@
+// booth --classes FILE --sensors FILE --audit FILE
 import cli
 import io
+import system
+import ./attendant { Attendant }
+import ./audit { Audit, AuditFile }
 import ./classes { ClassTable }
+import ./plain_console { PlainConsole }
+import ./shift
 
 // An attendant's console, to confirm or override the class that a toll lane sensed.
 data Options {
   classes: cli.File,  // the lane's class table, as CSV
+  sensors: cli.File,  // the file or named pipe that has a line for each vehicle
+  audit: cli.File,    // the shift's audit file, which is created or continued
 }
 
-Options is cli.Cli { classes as "--classes FILE" }
+Options is cli.Cli {
+  classes as "--classes FILE", sensors as "--sensors FILE", audit as "--audit FILE"
+}
+
+fn report(exit_code: u8, message: Str) -> u8 {
+  io.report(exit_code, "booth: {system.unquoted_line(message)}")
+}
 
 fn main() -> u8 {
   options = cli.read<Options>("booth") catch e { return cli.report(e) }
   lane = ClassTable.parse(io.read_text(options.classes.path())) catch e {
-    return io.report(2, "booth: can't use the class table: {e}")
+    return report(2, "can't use the class table: {e}")
   }
 
-  for class in lane.classes { Console.print("{class.code} {class.fare}") }
-  0
+  var feed = io.reader(options.sensors.path()) catch e {
+    return report(2, "can't read the sensors: {e}")
+  }
+
+  audit_file = AuditFile.open(options.audit.path()) catch e {
+    return report(2, "can't use the audit file: {e}")
+  }
+
+  with Audit = take audit_file, Attendant = (PlainConsole {}) {
+    bad_readings = shift.run(lane, edit feed) catch why { return report(3, "{why}") }
+    if bad_readings == 0 { return 0 }
+    report(1, "{bad_readings.with_noun("reading", "readings")} couldn't be used")
+  }
 }
