@@ -1,5 +1,6 @@
 // What the attendant is asked and shown.
 import printf
+import ./audit { Summary }
 import ./classes { Class }
 import ./ledger { Entry }
 import ./rules { Decision, Reason, Vehicle }
@@ -41,6 +42,8 @@ pub type Notice =
   | not_corrected
   | charged(Entry)
   | already_charged(Entry)
+  | total(Summary)
+  | help
 
 pub Notice is Shown {
   fn text(self) -> Text {
@@ -55,6 +58,9 @@ pub Notice is Shown {
       :charged(entry) => "Charged {entry.fare}: vehicle {entry.vehicle} as {charged_class(entry)}"
       :already_charged(entry) =>
         "Vehicle {entry.vehicle} was already charged {entry.fare} as {charged_class(entry)}"
+      :total(Summary { vehicles, total }) =>
+        "Shift total: {total} from {vehicles.with_noun("vehicle", "vehicles")}"
+      :help => "Press Enter to confirm, or type a class code. Commands: /total, /quit"
     }
   }
 }

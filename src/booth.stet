@@ -2,6 +2,7 @@
 import ./attendant { Attendant, Stop }
 import ./audit { Audit }
 import ./classes { Class, ClassTable }
+import ./commands
 import ./rules { Decision, Reason, Vehicle }
 
 pub fn serve(lane: ClassTable, vehicle: Vehicle) {
@@ -61,6 +62,11 @@ fn ask_class(lane: ClassTable, vehicle: Vehicle) -> Class? {
   }
 
   if typed.is_blank() { return vehicle.sensed }
+  if commands.is_command(typed) {
+    commands.run(typed)
+    return none
+  }
+
   match lane.complete(typed.trim()) {
     [class] => return class
     [] => Attendant.show(:unknown_class(lane.classes))

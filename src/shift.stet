@@ -3,13 +3,16 @@ import io
 import ./attendant { Attendant, Stop }
 import ./booth
 import ./classes { ClassTable }
+import ./commands
 import ./sensors
 
 // Runs until the feed ends or the attendant closes the console, and returns how many readings
 // couldn't be used.
 pub fn run(lane: ClassTable, edit feed: io.Reader) -> Int {
   var bad_readings = 0
+  Attendant.show(:help)
   serve_all(lane, edit feed, edit bad_readings) catch :closed {}
+  commands.show_total()
   bad_readings
 }
 
