@@ -5,8 +5,9 @@ import system
 import ./attendant { Attendant }
 import ./audit { Audit, AuditFile }
 import ./classes { ClassTable }
-import ./plain_console { PlainConsole }
+
 import ./shift
+import ./terminal_console { TerminalConsole }
 
 // An attendant's console, to confirm or override the class that a toll lane sensed.
 data Options {
@@ -37,7 +38,7 @@ fn main() -> u8 {
     return report(2, "can't use the audit file: {e}")
   }
 
-  with Audit = take audit_file, Attendant = (PlainConsole {}) {
+  with Audit = take audit_file, Attendant = (TerminalConsole { lane }) {
     bad_readings = shift.run(lane, edit feed) catch why { return report(3, "{why}") }
     if bad_readings == 0 { return 0 }
     report(1, "{bad_readings.with_noun("reading", "readings")} couldn't be used")

@@ -1,46 +1,40 @@
 // Asks the attendant's questions in whole lines, which works through a pipe.
 import io
 import system
-import ./attendant { Attendant, Notice, Stop }
+import ./attendant { Attendant, Stop }
 import ./rules { Decision, Reason, Vehicle }
 
-pub data PlainConsole {}
+pub fn ask_class(vehicle: Vehicle) -> Attendant.ask_class {
+  :typed(ask("Class [{vehicle.sensed.code}]:") catch why { return :stopped(why) })
+}
 
-pub PlainConsole is Attendant {
-  fn ask_class(self, vehicle: Vehicle) -> Attendant.ask_class {
-    :typed(ask("Class [{vehicle.sensed.code}]:") catch why { return :stopped(why) })
-  }
+pub fn ask_reason() -> Attendant.ask_reason {
+  for index, reason in Reason.all { Console.print("  {index + 1}. {reason.label}") }
+  loop {
+    answer = ask("Reason [1-{Reason.all.size}, or Enter to go back]:") catch why {
+      return :stopped(why)
+    }
 
-  fn ask_reason(self) -> Attendant.ask_reason {
-    for index, reason in Reason.all { Console.print("  {index + 1}. {reason.label}") }
-    loop {
-      answer = ask("Reason [1-{Reason.all.size}, or Enter to go back]:") catch why {
-        return :stopped(why)
-      }
-
-      if answer.is_empty() { return :back }
-      if answer.to_int() is some(number) and 1 <= number <= Reason.all.size {
-        return :chosen(Reason.all[number - 1])
-      }
+    if answer.is_empty() { return :back }
+    if answer.to_int() is some(number) and 1 <= number <= Reason.all.size {
+      return :chosen(Reason.all[number - 1])
     }
   }
+}
 
-  // There's no default, so that an Enter that was pressed twice decides nothing.
-  fn confirm(self, decision: Decision) -> Attendant.confirm {
-    loop {
-      answer = ask("{attendant.confirmation_question(decision)} [y/n]") catch why {
-        return :stopped(why)
-      }
+// There's no default, so that an Enter that was pressed twice decides nothing.
+pub fn confirm(decision: Decision) -> Attendant.confirm {
+  loop {
+    answer = ask("{attendant.confirmation_question(decision)} [y/n]") catch why {
+      return :stopped(why)
+    }
 
-      match answer.lower_ascii() {
-        "y" | "yes" => return :yes
-        "n" | "no" => return :no
-        else => {}
-      }
+    match answer.lower_ascii() {
+      "y" | "yes" => return :yes
+      "n" | "no" => return :no
+      else => {}
     }
   }
-
-  fn show(self, notice: Notice) { Console.print("{notice}") }
 }
 
 fn ask(question: Str) -> Text {

@@ -1,0 +1,84 @@
+// Asks the attendant's questions at a terminal, with Tab completion and a menu. Without a terminal
+// that can do those, it asks them as the plain console does.
+import screen_io
+import system
+import terminal
+import extra/prompt
+import extra/term_ui
+import ./attendant { Attendant, Notice, Stop }
+import ./classes { ClassTable }
+import ./commands
+import ./plain_console
+import ./rules { Decision, Reason, Vehicle }
+
+pub data TerminalConsole { lane: ClassTable }
+
+pub TerminalConsole is Attendant {
+  fn ask_class(self, vehicle: Vehicle) -> Attendant.ask_class {
+    var input = prompt.Input.new("Class [{vehicle.sensed.code}]: ", [])
+    input.drops_stray_enter = true  // An Enter from before the vehicle was shown mustn't charge it.
+    answer = on_terminal(screen => with screen_io.ScreenIo = screen {
+      input.read(complete: typed => completions(@lane, typed))
+    }) catch why {
+      return :stopped(why)
+    }
+
+    match answer else return plain_console.ask_class(vehicle) {
+      :text(typed) => :typed(typed)
+      :interrupted | :eof => :stopped(:closed)
+    }
+  }
+
+  fn ask_reason(self) -> Attendant.ask_reason {
+    var menu =
+      prompt.Menu.new("Reason (Esc to go back)", Reason.all.map(reason => copy reason.label))
+    answer: Attendant.ask_reason? = on_terminal(screen => with screen_io.ScreenIo = screen {
+      if menu.select() is some(index) {
+        Attendant.ask_reason.chosen(Reason.all[index])
+      } else {
+        :back
+      }
+    }) catch why {
+      return :stopped(why)
+    }
+
+    answer else plain_console.ask_reason()
+  }
+
+  fn confirm(self, decision: Decision) -> Attendant.confirm {
+    answer = on_terminal(screen => with screen_io.ScreenIo = screen {
+      prompt.confirm(attendant.confirmation_question(decision), default: none)
+    }) catch why {
+      return :stopped(why)
+    }
+
+    if answer else return plain_console.confirm(decision) { :yes } else { :no }
+  }
+
+  fn show(self, notice: Notice) { Console.print("{notice}") }
+}
+
+// Returns none if the question can't be asked at a terminal.
+fn on_terminal<R: Owned>(ask: fn(terminal.PromptIo) -> R fails screen_io.Interrupted) -> R? {
+  // `terminal.prompt` would turn to the keyboard once piped answers had run out.
+  if not Terminal.is_terminal(:input) { return none }
+  terminal.prompt(screen => ask(screen) catch _ { fail Stop.closed }) catch e {
+    match e {
+      terminal.NoTerminal(_) => return none
+      screen_io.Interrupted(_) => fail Stop.closed
+      Stop(why) => fail why
+      system.FsError(problem) => fail Stop.input_failed("{problem}")
+    }
+  }
+}
+
+fn completions(lane: ClassTable, typed: Str) -> term_ui.Completions {
+  prefix = typed.trim_start()
+  candidates: List<Text> = if commands.is_command(prefix) {
+    commands.starting_with(prefix).map(command => copy command.word)
+  } else {
+    lane.starting_with(prefix).map(class => "{class.code}")
+  }
+
+  term_ui.Completions { start: 0, candidates }
+}

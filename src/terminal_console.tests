@@ -1,0 +1,103 @@
+// These tests run the real main at a simulated terminal.
+import extra/tui
+import server/scenarios { HostProcess, becomes_true, read_file, start_command, wait }
+import ./fixtures
+import ./main as program
+
+fn at_terminal(feed: Str, variables: Str, scene: fn(HostProcess)) {
+  files: List<(Str, [u8])> = [("classes.csv", fixtures.classes_csv), ("feed", feed)]
+  scenarios.run(program.main, autostart: false, files: files, () => {
+    console = start_command(
+      "{variables} --classes classes.csv --sensors feed --audit shift.csv",
+      has_terminal: true,
+    )
+    press(console, "", "Class [")
+    scene(console)
+  })
+}
+
+fn screen(console: HostProcess) -> Text {
+  var pane = tui.Pane.new(80, 24, 0)
+  _ = pane.push(console.terminal_output().bytes)
+  pane.frame(0).text()
+}
+
+// Types the keys, and checks that the screen then shows the text.
+fn press(console: HostProcess, keys: Str, expected: Str) {
+  console.type_text(keys)
+  wait(1s)
+  expect screen(console).contains(expected)
+}
+
+fn audited() -> List<Text> {
+  fixtures.without_times(read_file("shift.csv") else panic("the audit file exists"))
+}
+
+test "Tab completes a code, and the reason comes from a menu" with scenarios {
+  at_terminal("1 TRUCK 3\n", "", console => {
+    press(console, "b\t", "Class [TRUCK]: BUS")
+    press(console, "\r", "Supervisor's instruction")
+    press(
+      console,
+      "\u{1b}[B\r",
+      "Charge 6.00 as BUS (Bus or coach) instead of 9.00 as TRUCK? [y/n]",
+    )
+    press(console, "\r", "[y/n]")
+    expect audited().is_empty()
+    press(console, "y\r", "Charged 6.00: vehicle 1 as BUS, sensed TRUCK")
+    expect console.wait_for_exit(1s) == 0
+    expect audited() == ["1,3,TRUCK,BUS,axles_misread,6.00"]
+  })
+}
+
+test "Tab completes a command" with scenarios {
+  at_terminal("1 CAR 2\n", "", console => {
+    press(console, "/t\t", "Class [CAR]: /total")
+    press(console, "\r", "Shift total: 0.00 from 0 vehicles")
+  })
+}
+
+test "Tab offers every code that starts with what was typed" {
+  expect completions(fixtures.lane(), "car").candidates == ["CAR", "CARTR"]
+  expect completions(fixtures.lane(), "").candidates.size == 6
+}
+
+test "Esc at the menu, or no at the confirmation, goes back to the class" with scenarios {
+  at_terminal("1 BUS 2\n", "", console => {
+    press(console, "car\r", "Reason")
+    if each(true, false) {
+      press(console, "\u{1b}", "Correction dropped")
+    } else {
+      press(console, "\r", "[y/n]")
+      press(console, "n\r", "Correction dropped")
+    }
+
+    press(console, "\r", "Charged 6.00: vehicle 1 as BUS")
+    expect audited() == ["1,2,BUS,BUS,,6.00"]
+  })
+}
+
+test "an Enter that's pressed twice doesn't charge the next vehicle" with scenarios {
+  at_terminal("1 CAR 2\n2 BUS 2\n", "", console => {
+    press(console, "\r\r", "Class [BUS]")
+    expect audited() == ["1,2,CAR,CAR,,3.00"]
+  })
+}
+
+test "Ctrl-C or Ctrl-D at any question closes the console, and charges nothing" with scenarios {
+  at_terminal("1 BUS 2\n", "", console => {
+    (keys, question) = each(("", "Class"), ("car\r", "Reason"), ("heavy\r", "[y/n]"))
+    press(console, keys, question)
+    press(console, each("\u{3}", "\u{4}"), "Shift total: 0.00 from 0 vehicles")
+    expect console.wait_for_exit(1s) == 0
+  })
+}
+
+test "a dumb terminal gets the plain questions" with scenarios {
+  at_terminal("1 BUS 2\n", "TERM=dumb", console => {
+    press(console, "car\r", "Reason [1-5")
+    press(console, "4\r", "[y/n]")
+    press(console, "y\r", "Charged 3.00")
+    expect audited() == ["1,2,BUS,CAR,permit,3.00"]
+  })
+}
