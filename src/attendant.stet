@@ -10,6 +10,9 @@ pub port Attendant {
   ask_class(vehicle: Vehicle) within forever -> typed(Text) | stopped(Stop)
   ask_reason() within forever -> chosen(Reason) | back | stopped(Stop)
   confirm(decision: Decision) within forever -> yes | no | stopped(Stop)
+
+  // Waits for a line while the lane is empty. It's canceled when a vehicle arrives.
+  listen() within forever -> typed(Text) | stopped(Stop)
   show(notice: Notice)
 }
 
@@ -34,6 +37,7 @@ pub Stop is Shown {
 }
 
 pub type Notice =
+  | waiting
   | arrived(Vehicle)
   | bad_reading(line_number: Int, problem: BadReading)
   | unknown_class(choices: List<Class>)
@@ -48,6 +52,7 @@ pub type Notice =
 pub Notice is Shown {
   fn text(self) -> Text {
     match self {
+      :waiting => "Waiting for a vehicle."
       :arrived(Vehicle { id, sensed, axles }) => "Vehicle {id}: sensed {describe(sensed)}, {axles.with_noun("axle", "axles")}, fare {sensed.fare}"
       :bad_reading(line_number, problem) =>
         "NOT CHARGED: sensor line {line_number}: {problem.message}"

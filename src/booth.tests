@@ -10,6 +10,7 @@ FakeAttendant is Attendant {
   fn ask_class(self, _vehicle: Vehicle) -> Attendant.ask_class { :stopped(:closed) }
   fn ask_reason(self) -> Attendant.ask_reason { :stopped(:closed) }
   fn confirm(self, _decision: Decision) -> Attendant.confirm { :stopped(:closed) }
+  fn listen(self) -> Attendant.listen { :stopped(:closed) }
   fn show(edit self, notice: attendant.Notice) { @shown.push("{notice}") }
 }
 

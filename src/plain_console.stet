@@ -39,6 +39,10 @@ pub fn confirm(decision: Decision) -> Attendant.confirm {
 
 fn ask(question: Str) -> Text {
   Console.print(question)
+  read_line()
+}
+
+pub fn read_line() -> Text {
   line = io.read_stdin_line(system.no_limit) catch e { fail Stop.input_failed("{e}") }
   (line else fail Stop.closed).trim().utf8_lossy()
 }

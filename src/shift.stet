@@ -1,5 +1,6 @@
 // Serves each vehicle that the sensors report.
 import io
+import tasks
 import ./attendant { Attendant, Stop }
 import ./booth
 import ./classes { ClassTable }
@@ -31,6 +32,44 @@ fn serve_all(lane: ClassTable, edit feed: io.Reader, edit bad_readings: Int) {
   }
 }
 
+// How long the feed has to be silent before the lane counts as empty.
+const quiet_time = 100ms
+
+type FeedResult = line(List<u8>) | ended | not_yet | failed(Text)
+
+// Returns none when the feed ends. While the lane is empty, it runs the attendant's commands.
 fn next_line(edit feed: io.Reader) -> List<u8>? {
-  feed.read_line() catch e { fail Stop.sensors_failed("{e}") }
+  var heard = tasks.limit_waits(quiet_time, () => read_feed(edit feed))
+  loop {
+    match heard {
+      :line(line) => return line
+      :ended => return none
+      :failed(problem) => fail Stop.sensors_failed(problem)
+      :not_yet => heard = wait_in_empty_lane(edit feed)
+    }
+  }
+}
+
+// Waits until the sensors or the attendant say something.
+fn wait_in_empty_lane(edit feed: io.Reader) -> FeedResult {
+  if tasks.is_canceled() { fail Stop.interrupted }
+  Attendant.show(:waiting)
+  (heard, answer) = tasks.race(() => read_feed(edit feed), () => Attendant.listen())
+  match answer {
+    :typed(typed) => if commands.is_command(typed) { commands.run(typed) }
+    :stopped(why) => fail why
+    :canceled => {}
+    :timed_out | :malformed => fail Stop.interrupted
+  }
+
+  heard
+}
+
+// A read that's interrupted leaves its line in the feed.
+fn read_feed(edit feed: io.Reader) -> FeedResult {
+  line = feed.read_line() catch e {
+    return if e.reason is :busy | :canceled { :not_yet } else { :failed("{e}") }
+  }
+
+  :line(line else return :ended)
 }

@@ -2,6 +2,7 @@
 // that can do those, it asks them as the plain console does.
 import screen_io
 import system
+import tasks
 import terminal
 import extra/prompt
 import extra/term_ui
@@ -53,6 +54,19 @@ pub TerminalConsole is Attendant {
     }
 
     if answer else return plain_console.confirm(decision) { :yes } else { :no }
+  }
+
+  // This leaves the editing to the terminal, which keeps a half-typed command if a vehicle arrives.
+  // Otherwise the Enter that ends the command would confirm that vehicle.
+  fn listen(self) -> Attendant.listen {
+    if not Terminal.is_terminal(:input) {
+      _ = tasks.sleep(forever)  // Piped lines are the answers for vehicles that are still to come.
+      return :canceled
+    }
+
+    :typed(plain_console.read_line() catch why {
+      return if tasks.is_canceled() { :canceled } else { :stopped(why) }
+    })
   }
 
   fn show(self, notice: Notice) { Console.print("{notice}") }
