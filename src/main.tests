@@ -1,5 +1,9 @@
 // These tests run the real main on a simulated machine.
-import server/scenarios { CommandResult, read_file, run_command, write_file }
+import tasks
+import server/scenarios {
+  CommandResult, power_loss, read_file, run_command, set_disk_fault, start_command, wait,
+  write_file,
+}
 import ./fixtures
 
 const arguments: Str = "--classes classes.csv --sensors feed --audit shift.csv"
@@ -105,5 +109,113 @@ test "an unknown command shows the help, and charges nothing" with scenarios {
   with_feed("1 CAR 2\n", () => {
     expect run_command(arguments, input: "/\n/sum\n").stdout.count(help) == 3
     expect audited().is_empty()
+  })
+}
+
+test "a full disk stops the console before the fare is shown as charged" with scenarios {
+  with_feed("1 CAR 2\n", () => {
+    console = start_command(arguments)
+    wait(1s)
+    set_disk_fault(:full)
+    console.type_text("\n")
+    expect console.wait_for_exit(1s) == 3
+    expect not console.stdout().contains("Charged")
+    expect console.stderr().starts_with("booth: can't use the audit file: ")
+    set_disk_fault(:ok)
+    expect audited().is_empty()
+  })
+}
+
+test "whatever fails, a fare that was shown is kept, and a restart charges the rest once"
+    with scenarios {
+  with_feed("1 BUS 2\n2 BUS 2\n", () => {
+    answers = "car\n4\ny\n".repeat(2)
+    outcome = simulate(() => run_command(arguments, input: answers))
+    power_loss()
+    for id in ["1", "2"] {
+      if outcome.stdout.contains("Charged 3.00: vehicle {id}") {
+        expect scenarios.holds(read_file("shift.csv"), ",{id},2,BUS,CAR,permit,3.00\n")
+      }
+    }
+
+    expect totals(run_command(arguments, input: answers)) == ["6.00 from 2 vehicles"]
+    power_loss()
+    expect audited() == ["1,2,BUS,CAR,permit,3.00", "2,2,BUS,CAR,permit,3.00"]
+  })
+}
+
+test "of two consoles that are asking about one vehicle, only the first to answer charges it"
+    with scenarios {
+  with_feed("1 CAR 2\n", () => {
+    (slow, quick) = (start_command(arguments), start_command(arguments))
+    wait(1s)
+    quick.type_text("\n")
+    expect quick.wait_for_exit(1s) == 0
+    slow.type_text("bus\ny\n")
+    expect slow.wait_for_exit(1s) == 0
+    expect slow.stdout()
+      .ends_with("Vehicle 1 was already charged 3.00 as CAR\nShift total: 3.00 from 1 vehicle\n")
+  })
+}
+
+test "two consoles at once charge each vehicle once" with scenarios {
+  with_feed("1 CAR 2\n2 BUS 2\n", () => {
+    outcomes =
+      simulate(only: [], () => tasks.map_index(2, _ => run_command(arguments, input: "\n\n")))
+    expect outcomes.sum(outcome => outcome.stdout.count("Charged")) == 2
+    expect outcomes.all(outcome => totals(outcome) == ["9.00 from 2 vehicles"])
+    expect audited() == ["1,2,CAR,CAR,,3.00", "2,2,BUS,BUS,,6.00"]
+  })
+}
+
+// The test lane again, for a model that shares nothing with the program.
+table Kind | code: Str | max_axles: Int | cents: Int {
+  moto     | "MOTO"    | 2              | 150
+  car      | "CAR"     | 2              | 300
+  trailer  | "CARTR"   | 4              | 450
+  bus      | "BUS"     | 3              | 600
+  truck    | "TRUCK"   | 4              | 900
+  heavy    | "HEAVY"   | 99             | 1400
+}
+
+type Axles = Int where 0 <= it <= 6
+
+// A vehicle, and the correction that the attendant tries. If that falls through, they press Enter.
+data Visit { sensed: Kind, axles: Axles, wanted: Kind, gives_reason: Bool, confirms: Bool }
+
+type Visits = List<Visit> where it.size <= 12
+
+// Returns what the attendant types for the visit, and the class that the spec says is charged.
+fn play(visit: Visit) -> (Text, Kind) {
+  var keys = "{visit.wanted.code}\n"
+  if visit.wanted == visit.sensed { return (keys, visit.sensed) }
+  if Int(visit.wanted) < Int(visit.sensed) {
+    if visit.axles > visit.wanted.max_axles { return ("{keys}\n", visit.sensed) }
+    if not visit.gives_reason { return ("{keys}\n\n", visit.sensed) }
+    keys += "5\n"
+  }
+
+  if visit.confirms { ("{keys}y\n", visit.wanted) } else { ("{keys}n\n\n", visit.sensed) }
+}
+
+fn amount(cents: Int) -> Text { "{cents / 100}.{(cents % 100).zero_pad(2)}" }
+
+test "a shift matches a simple model" (visits: Visits) with scenarios {
+  var feed = "", input = "", lines = List<Text>(), cents = 0
+  for id, visit in visits {
+    (keys, charged) = play(visit)
+    reason = if Int(charged) < Int(visit.sensed) { "supervisor" } else { "" }
+    feed += "{id} {visit.sensed.code} {visit.axles}\n"
+    input += keys
+    lines.push(
+      "{id},{visit.axles},{visit.sensed.code},{charged.code},{reason},{amount(charged.cents)}"
+    )
+    cents += charged.cents
+  }
+
+  with_feed(feed, () => {
+    expect totals(run_command(arguments, input: input))
+      == ["{amount(cents)} from {visits.size.with_noun("vehicle", "vehicles")}"]
+    expect audited() == lines
   })
 }

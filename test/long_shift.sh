@@ -1,0 +1,17 @@
+#!/bin/sh
+# Resumes a shift that's far longer than any real one, and checks its total against the audit file.
+set -eu
+
+printf 'code,name,max_axles,fare\nCAR,Car,2,3.10\nBUS,Bus,3,6.25\n' > classes.csv
+seq 50500 | sed 's/$/ BUS 2/' > feed
+echo 'time,vehicle,axles,sensed,charged,reason,fare' > shift.csv
+seq 50000 | sed 's/.*/2027-01-07T09:00:00.000Z,&,2,BUS,BUS,,6.25/' >> shift.csv
+
+# Every other new vehicle is lowered.
+for _ in $(seq 250); do printf '\ncar\n1\ny\n'; done > answers
+"$PROGRAM" --classes classes.csv --sensors feed --audit shift.csv < answers > out
+
+test "$(grep -c 'already charged' out)" = 50000
+test "$(grep -c '^Charged' out)" = 500
+test "$(tail -n 1 out)" = 'Shift total: 314837.50 from 50,500 vehicles'
+test "$(awk -F, 'NR > 1 { sub(/\./, "", $7); cents += $7 } END { print cents }' shift.csv)" = 31483750
