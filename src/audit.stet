@@ -28,6 +28,10 @@ pub fn AuditFile.open(take path: Path) -> AuditFile {
 
 pub AuditFile is Audit {
   fn append(edit self, decision: Decision) -> Audit.append {
+    claim if result is :written(entry) {
+      entry.records(decision) and store(entry: entry) returned _
+    }
+
     @write(decision) catch e { :failed("{e}") }
   }
 
@@ -37,6 +41,10 @@ pub AuditFile is Audit {
   }
 
   fn summarize(edit self) -> Audit.summarize {
+    claim if result is :summary(summary) {
+      summary.total == @known.entries.sum(entry => entry.fare)
+    }
+
     @bookmark = none  // A bookmark can miss an edit that keeps the size, so read the file itself.
     @refresh() catch e { return :failed("{e}") }
     :summary(Summary { vehicles: @known.entries.size, total: @known.total })
@@ -47,6 +55,8 @@ fn AuditFile.write(edit self, decision: Decision) -> Audit.append {
   claim if succeeds and result is :written(entry) {
     entry.records(decision) and store(entry: entry) returned _
   }
+
+  claim before store(_, entry) { last Ledger.find(_, entry.vehicle) returned none }
 
   var log = @begin_turn()
   if @known.find(decision.vehicle.id) is some(earlier) { return :already_charged(earlier) }

@@ -4,10 +4,15 @@ import io
 import system
 import ./attendant { Attendant }
 import ./audit { Audit, AuditFile }
+import ./booth
 import ./classes { ClassTable }
 
 import ./shift
 import ./terminal_console { TerminalConsole }
+
+// There's no way to a charge, or to a new audit line, around the functions that keep the rules.
+claim never uses Audit.append except [booth.serve]
+claim never uses io.Appender.add except [audit.store, audit.load]
 
 // An attendant's console, to confirm or override the class that a toll lane sensed.
 data Options {

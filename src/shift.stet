@@ -2,6 +2,7 @@
 import io
 import tasks
 import ./attendant { Attendant, Stop }
+import ./audit { Audit }
 import ./booth
 import ./classes { ClassTable }
 import ./commands
@@ -10,6 +11,15 @@ import ./sensors
 // Runs until the feed ends or the attendant closes the console, and returns how many readings
 // couldn't be used.
 pub fn run(lane: ClassTable, edit feed: io.Reader) -> Int {
+  // Every amount that's shown as taken is one that the audit file reported.
+  claim before Attendant.show(notice) {
+    match notice {
+      :charged(entry) => Audit.append returned :written(entry)
+      :total(summary) => last Audit.summarize returned :summary(summary)
+      else => true
+    }
+  }
+
   var bad_readings = 0
   Attendant.show(:help)
   serve_all(lane, edit feed, edit bad_readings) catch :closed {}
