@@ -20,3 +20,24 @@
    class beside the charged one.
 5. The shift total always equals the sum of the fares in the audit file.
 6. No vehicle is charged twice in a shift, even if the console is restarted.
+
+## Other rules
+- Class codes and vehicle ids start with a letter or a digit, and have only those, `-` and `_`. A
+  class code can be in either case, but ids that differ in case are different vehicles.
+- A whole code wins over a longer one that starts with it, so `car` is CAR and not CARTR.
+- Typing the sensed class's own code is the same as pressing Enter.
+- The y/n question has no default. Answering no, or Esc at the reasons menu, goes back to the class
+  prompt and forgets the reason.
+- At a terminal, an Enter that was pressed before a vehicle was shown doesn't confirm it. One with
+  `TERM=dumb` gets the plain questions, and only ignores an Enter while the lane is empty.
+- Ctrl-C or Ctrl-D at a question, or the end of piped answers, acts as `/quit`. In an empty lane or
+  at a plain question, Ctrl-C ends the console without showing the total.
+- A sensor line that's malformed or has an unknown class is shown as NOT CHARGED, gets no audit
+  line, and doesn't stop the lane. Blank lines are ignored.
+- A vehicle whose id is in the audit file is shown as already charged, with what it paid.
+- The console keeps no queue of its own. After a restart, a vehicle that was waiting is asked about
+  only if the feed gives it again, as a file does and a pipe doesn't.
+- If an audit line can't be written, the console stops without showing the fare as charged.
+- A last audit line that a crash left unfinished is removed, and quoted on standard error. Any other
+  line that can't be read stops the console until someone mends the file.
+- Two consoles may share an audit file. The first to answer for a vehicle charges it.
