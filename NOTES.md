@@ -11,6 +11,9 @@
   for each vehicle, for the decision that was charged.
 - **Does the axle limit apply to anything but a downward override?** Here it doesn't. The sensed
   class, or a higher one, can be charged even if the vehicle has more axles than it allows.
+- **What if the audit file is moved, or loses a line, during a shift?** Here a running console
+  stops, and asks for it to be put back. But the file is the only record, so a console that's
+  started without it can't tell, and takes a missing file for a new shift.
 
 ## Rules that must always hold
 1. A class lower than the sensed one is never charged without a reason.
@@ -38,6 +41,9 @@
 - The console keeps no queue of its own. After a restart, a vehicle that was waiting is asked about
   only if the feed gives it again, as a file does and a pipe doesn't.
 - If an audit line can't be written, the console stops without showing the fare as charged.
+- If the audit file is gone, or has lost the line of a vehicle that the console knew was charged,
+  the console stops at its next vehicle, charge or total, and writes nothing. It follows any other
+  edit, such as a changed fare.
 - A last audit line that a crash left unfinished is removed, and quoted on standard error. Any other
   line that can't be read stops the console until someone mends the file.
 - Two consoles may share an audit file. The first to answer for a vehicle charges it.

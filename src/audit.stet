@@ -1,6 +1,6 @@
 // The shift's audit file, which is the only record of what has been charged.
 import io
-import ./classes { Money }
+import ./classes { Code, Money }
 import ./ledger { Entry, Ledger }
 import ./rules { Decision }
 
@@ -15,15 +15,28 @@ pub port Audit {
   summarize() within forever -> summary(Summary) | failed(Text)
 }
 
-// `known` saves reading the file for each vehicle. It's only trusted while `bookmark` shows that
-// the file hasn't changed, and a turn that fails leaves no bookmark.
+// `known` is what the file held after the last turn that worked. It saves reading the file while
+// `bookmark` shows that it hasn't changed, and otherwise says which lines must still be there. A
+// turn that fails leaves no bookmark.
 pub type AuditFile { path: Path, known: Ledger, bookmark: io.Bookmark? }
+
+pub type AuditError = gone | line_lost(vehicle: Code)
+
+pub AuditError is Shown {
+  fn text(self) -> Text {
+    match self {
+      :gone => "it has been moved or removed. Put it back before you restart"
+      :line_lost(vehicle) =>
+        "it has lost vehicle {vehicle}'s line. Put that back before you restart"
+    }
+  }
+}
 
 // Creates the file if it's missing, and fails if it's damaged or can't be written.
 pub fn AuditFile.open(take path: Path) -> AuditFile {
-  var file = AuditFile { path, known: Ledger.new(), bookmark: none }
-  file.refresh()
-  file
+  var log = io.open_appender(path)
+  known = load(edit log, Ledger.new())
+  AuditFile { path, known, bookmark: log.into_bookmark() }
 }
 
 pub AuditFile is Audit {
@@ -62,8 +75,9 @@ fn AuditFile.write(edit self, decision: Decision) -> Audit.append {
   if @known.find(decision.vehicle.id) is some(earlier) { return :already_charged(earlier) }
 
   entry = Entry.of(decision, Clock.now())
-  @known.add(entry)  // This comes first, so that a fare that the total can't hold isn't written.
+  _ = @known.total_with(entry)  // A fare that the total can't hold isn't written.
   store(edit log, entry)
+  @known.add(entry)
   @bookmark = log.into_bookmark()
   :written(entry)
 }
@@ -81,17 +95,24 @@ fn AuditFile.refresh(edit self) { @bookmark = @begin_turn().into_bookmark() }
 
 // Locks the file until the result is dropped, and brings `known` up to date.
 fn AuditFile.begin_turn(edit self) -> io.Appender {
-  var log = io.open_appender(@path, @bookmark.take())
-  if log.change is not :same { @known = load(edit log) }
+  bookmark = @bookmark.take()
+
+  // Otherwise `open_appender` would make a new file in its place.
+  if io.stat(@path) is none { fail AuditError.gone }
+  var log = io.open_appender(@path, bookmark)
+  if log.change is not :same { @known = load(edit log, @known) }
   log
 }
 
 // Reads the file, and makes it ready for the next line. A file that's refused is left as it was.
-fn load(edit log: io.Appender) -> Ledger {
+fn load(edit log: io.Appender, earlier: Ledger) -> Ledger {
   contents = log.file.read_all()
   kept = ledger.without_unfinished_line(contents)
   ending = if kept.is_empty() { ledger.header() } else if kept.ends_with("\n") { "" } else { "\n" }
   loaded = Ledger.parse(concat([kept, ending]))
+  if earlier.entries.first_where(entry => loaded.find(entry.vehicle) is none) is some(lost) {
+    fail AuditError.line_lost(lost.vehicle)
+  }
 
   if kept.size < contents.size {
     log.cut_to(kept.size)

@@ -42,6 +42,56 @@ test "the total follows an edit to the file" with Audit = AuditFile.open(path) {
   expect Audit.summarize() == :summary(Summary { vehicles: 1, total: 2 })
 }
 
+// Checks that every operation fails, however often it's tried.
+fn expect_refused(error: AuditError) {
+  for _ in 0..2 {
+    expect Audit.find("1") == :failed("{error}")
+    expect Audit.append(confirmed("1", "CAR")) == :failed("{error}")
+    expect Audit.summarize() == :failed("{error}")
+  }
+}
+
+test "a file that's moved away isn't started again, and can be put back"
+    with Audit = AuditFile.open(path) {
+  entry = charge("1", "CAR")
+  io.rename(path, "moved.csv")
+  expect_refused(:gone)
+  expect not io.exists(path)
+
+  io.rename("moved.csv", path)
+  expect Audit.find("1") == :charged(entry)
+}
+
+test "a file that's moved away is missed even if this console has charged nobody"
+    with Audit = AuditFile.open(path) {
+  _ = with Audit = AuditFile.open(path) { charge("1", "CAR") }
+  io.rename(path, "moved.csv")
+  expect_refused(:gone)
+}
+
+test "a file that has lost a charged vehicle is refused, and left alone"
+    with Audit = AuditFile.open(path) {
+  (other, lost) = (charge("2", "BUS").line(), charge("1", "CAR").line())
+  rest = ledger.header() + other
+  (contents, vehicle_id) = each(
+    ("", "2"),
+    (ledger.header(), "2"),
+    (rest, "1"),
+    (rest + lost.first_bytes(lost.size - 2), "1"),
+    (rest + lost.replace(",1,", ",3,"), "1"),
+  )
+  io.save(path, contents)
+  expect_refused(:line_lost(vehicle_id))
+  expect io.read_text(path) == contents
+}
+
+test "a file that's replaced by a copy is still the shift's" with Audit = AuditFile.open(path) {
+  line = charge("1", "CAR").line()
+  io.save(path, io.read(path))
+  next_line = charge("2", "BUS").line()
+  expect io.read_text(path) == ledger.header() + line + next_line
+}
+
 test "a line that couldn't be written doesn't count" with Audit = AuditFile.open(path) {
   Fs.free_bytes = each(0, 10)
   expect Audit.append(confirmed("1", "CAR")) is :failed(_)

@@ -94,9 +94,14 @@ pub fn Ledger.parse(contents: [u8]) -> Ledger {
 pub fn Ledger.add(edit self, entry: Entry) {
   claim @entries == if succeeds { old @entries + [entry] } else { old @entries }
 
-  @total = @total.checked_add(entry.fare) else fail LedgerError.total_too_large
+  @total = @total_with(entry)
   @entries.push(entry)
   @by_vehicle[entry.vehicle] = entry
+}
+
+// Returns what the total would be with this entry too.
+pub fn Ledger.total_with(self, entry: Entry) -> Money {
+  @total.checked_add(entry.fare) else fail LedgerError.total_too_large
 }
 
 // Returns the vehicle's entry, if it has been charged.

@@ -1,8 +1,8 @@
 // These tests run the real main on a simulated machine.
 import tasks
 import server/scenarios {
-  CommandResult, power_loss, read_file, run_command, set_disk_fault, start_command, wait,
-  write_file,
+  CommandResult, power_loss, read_file, remove_file, run_command, set_disk_fault, start_command,
+  wait, write_file,
 }
 import ./fixtures
 
@@ -123,6 +123,27 @@ test "a full disk stops the console before the fare is shown as charged" with sc
     expect console.stderr().starts_with("booth: can't use the audit file: ")
     set_disk_fault(:ok)
     expect audited().is_empty()
+  })
+}
+
+test "moving the audit file stops the console, and the shift continues once it's back"
+    with scenarios {
+  with_feed("1 CAR 2\n2 BUS 2\n1 CAR 2\n", () => {
+    console = start_command(arguments)
+    console.type_text("\n")
+    wait(1s)
+    moved = read_file("shift.csv") else panic("the audit file exists")
+    remove_file("shift.csv")
+    console.type_text(each("\n\n", "/total\n", "/quit\n"))
+    expect console.wait_for_exit(1s) == 3
+    expect console.stdout().ends_with("Class [BUS]:\n")
+    expect console.stderr()
+      == "booth: can't use the audit file: it has been moved or removed. Put it back before you restart\n"
+    expect read_file("shift.csv") is none
+
+    write_file("shift.csv", moved)
+    expect totals(run_command(arguments, input: "\n\n")) == ["9.00 from 2 vehicles"]
+    expect audited() == ["1,2,CAR,CAR,,3.00", "2,2,BUS,BUS,,6.00"]
   })
 }
 
