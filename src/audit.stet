@@ -54,8 +54,14 @@ pub AuditFile is Audit {
   }
 
   fn summarize(edit self) -> Audit.summarize {
+    // The total is that of the rows that this very call read from the audit file.
+    claim result is :summary(_) | :failed(_)
     claim if result is :summary(summary) {
-      summary.total == @known.entries.sum(entry => entry.fare)
+      last io.File.read_all(file, _) returned found
+        and file.name == @path.display()
+        and ledger.rows_of(ledger.mended(found)) is some(rows)
+        and summary.total == rows.sum(row => row.fare)
+        and summary.vehicles == rows.size
     }
 
     @bookmark = none  // A bookmark can miss an edit that keeps the size, so read the file itself.
@@ -96,20 +102,33 @@ fn AuditFile.refresh(edit self) { @bookmark = @begin_turn().into_bookmark() }
 // Locks the file until the result is dropped, and brings `known` up to date.
 fn AuditFile.begin_turn(edit self) -> io.Appender {
   bookmark = @bookmark.take()
+  must_read = bookmark is none
 
   // Otherwise `open_appender` would make a new file in its place.
   if io.stat(@path) is none { fail AuditError.gone }
   var log = io.open_appender(@path, bookmark)
-  if log.change is not :same { @known = load(edit log, @known) }
+  if must_read or log.change is not :same { @known = load(edit log, @known) }
   log
 }
 
 // Reads the file, and makes it ready for the next line. A file that's refused is left as it was.
 fn load(edit log: io.Appender, earlier: Ledger) -> Ledger {
+  proved require log.added.is_empty()
+
+  // The entries are the rows of the file as this leaves it, and all of that is on the disk.
+  claim if succeeds {
+    last io.File.read_all(file, _) returned found
+      and file.name == (old log).file.name
+      and result.entries == ledger.rows_of(ledger.mended(found))
+      and if found.size == old log.size { log.contents(found) == ledger.mended(found) }
+  }
+
+  claim if succeeds { log.synced_size == log.size }
+
   contents = log.file.read_all()
   kept = ledger.without_unfinished_line(contents)
-  ending = if kept.is_empty() { ledger.header() } else if kept.ends_with("\n") { "" } else { "\n" }
-  loaded = Ledger.parse(concat([kept, ending]))
+  ending = ledger.missing_ending(kept)
+  loaded = Ledger.parse(ledger.mended(contents))
   if earlier.entries.first_where(entry => loaded.find(entry.vehicle) is none) is some(lost) {
     fail AuditError.line_lost(lost.vehicle)
   }

@@ -68,11 +68,19 @@ pub LedgerError is Shown {
 
 pub fn Ledger.new() -> Ledger { Ledger {} }
 
+// The rows that a CSV reader finds in an audit file, or none if it can't be read.
+pub spec fn rows_of(contents: [u8]) -> List<Entry>? {
+  text = contents.utf8_lossy()
+  if text.size <= Size.max_items() and csv.decode<Entry>(text, ',') returns rows {
+    rows
+  } else {
+    none
+  }
+}
+
 pub fn Ledger.parse(contents: [u8]) -> Ledger {
   // Every row counts, once.
-  claim if succeeds {
-    any csv.decode<Entry>(_, _, _) returned rows { result.entries == rows }
-  }
+  claim if succeeds { result.entries == rows_of(contents) }
 
   // New lines are written in the header's order, so no other order will do.
   text = contents.utf8_lossy()
@@ -113,10 +121,36 @@ pub fn Ledger.find(self, vehicle: Str) -> Entry? {
   @by_vehicle.get(vehicle)
 }
 
+// Returns what has to be added to a file before the next line can be.
+pub fn missing_ending(contents: [u8]) -> Text {
+  if contents.is_empty() { header() } else if contents.ends_with("\n") { "" } else { "\n" }
+}
+
+// Returns the file as it is once it's ready for the next line.
+pub fn mended(contents: [u8]) -> List<u8> {
+  kept = without_unfinished_line(contents)
+  concat([kept, missing_ending(kept)])
+}
+
 // Returns the file without any last line that a crash left unfinished. Such a line is cut short, or
 // after a power cut has zeros in it, and its fare was never shown as charged. A line that lacks
 // only its line break is kept, since an editor may have saved the file that way.
 pub fn without_unfinished_line(contents: [u8]) -> [u8] {
+  claim result.is_prefix_of(contents)
+
+  // A row is kept if anything was written after it, or if it has its line break and no zeros.
+  claim every end, byte in contents {
+    if byte == '\n' and any later in end + 1..contents.size { contents[later] != 0 } {
+      end < result.size
+    }
+  }
+
+  claim every end, byte in contents {
+    if byte == '\n' and contents[..end].has('\n') and not contents[..end].has(0) {
+      end < result.size
+    }
+  }
+
   written = contents[..(contents.find_last_where(byte => byte != 0) else -1) + 1]
   at = (written.strip_suffix("\n") else written).find_last('\n') else {
     return if is_unfinished_header(written) { [] } else { written }

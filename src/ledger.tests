@@ -54,3 +54,13 @@ test "a total that can't be counted is refused" {
   expect ledger.add(entry_for("2", 0.01)) fails LedgerError.total_too_large
   expect ledger.entries.size == 1
 }
+
+test "any entry reads back as it was written" (entry: Entry) {
+  expect Ledger.parse(mended(header() + entry.line())).entries == [entry]
+}
+
+test "a code that looks like a number, a Bool or nothing reads back as it was written" {
+  code: Code = each("007", "1e5", "0x10", "1-2", "1_000", "true", "null", "none", "NA", "time")
+  entry = Entry { ..entry_for(code, 0), sensed: code, charged: code }
+  expect Ledger.parse(mended(header() + entry.line())).entries == [entry]
+}
