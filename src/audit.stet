@@ -19,6 +19,11 @@ pub port Audit {
 // `bookmark` shows that it hasn't changed, and otherwise says which lines must still be there. A
 // turn that fails leaves no bookmark.
 pub type AuditFile { path: Path, known: Ledger, bookmark: io.Bookmark? }
+  // Whatever happens to the file, a vehicle that was written or read there is never forgotten.
+  claim every method { @path == old @path and @known.covers(old @known) }
+  claim every method {
+    every load(_, _) returned loaded { @known.covers(loaded) }
+  }
 
 pub type AuditError = gone | line_lost(vehicle: Code)
 
@@ -34,6 +39,13 @@ pub AuditError is Shown {
 
 // Creates the file if it's missing, and fails if it's damaged or can't be written.
 pub fn AuditFile.open(take path: Path) -> AuditFile {
+  claim if succeeds {
+    result.path == old path
+      and last load(read_log, _) returned loaded
+      and read_log.file.name == result.path.display()
+      and result.known.entries == loaded.entries
+  }
+
   var log = io.open_appender(path)
   known = load(edit log, Ledger.new())
   AuditFile { path, known, bookmark: log.into_bookmark() }
@@ -42,13 +54,33 @@ pub fn AuditFile.open(take path: Path) -> AuditFile {
 pub AuditFile is Audit {
   fn append(edit self, decision: Decision) -> Audit.append {
     claim if result is :written(entry) {
-      entry.records(decision) and store(entry: entry) returned _
+      entry.records(decision) and store(entry: entry) returned _ and @known.entries.has(entry)
     }
+
+    claim if result is :already_charged(entry) {
+      entry.vehicle == decision.vehicle.id and @known.entries.has(entry)
+    }
+
+    // At most one line is added. It's this decision's, and goes in the audit file, and its vehicle
+    // is neither one that was known nor one that has just been read from the file.
+    claim store.calls.size <= 1
+    claim before store(log, entry) {
+      entry.records(decision)
+        and log.file.name == (old @path).display()
+        and not (old @known).has_charged(entry.vehicle)
+        and every load(_, _) returned loaded { not loaded.has_charged(entry.vehicle) }
+    }
+
+    // The file is read again unless it hasn't changed since the last turn.
+    claim before store(log, _) { log.change is :same or load returned _ }
 
     @write(decision) catch e { :failed("{e}") }
   }
 
   fn find(edit self, vehicle: Str) -> Audit.find {
+    claim if result is :charged(entry) { entry.vehicle == vehicle and @known.entries.has(entry) }
+    claim if result is :not_charged { not @known.has_charged(vehicle) }
+
     @refresh() catch e { return :failed("{e}") }
     if @known.find(vehicle) is some(entry) { :charged(entry) } else { :not_charged }
   }
@@ -71,12 +103,6 @@ pub AuditFile is Audit {
 }
 
 fn AuditFile.write(edit self, decision: Decision) -> Audit.append {
-  claim if succeeds and result is :written(entry) {
-    entry.records(decision) and store(entry: entry) returned _
-  }
-
-  claim before store(_, entry) { last Ledger.find(_, entry.vehicle) returned none }
-
   var log = @begin_turn()
   if @known.find(decision.vehicle.id) is some(earlier) { return :already_charged(earlier) }
 
@@ -123,7 +149,7 @@ fn load(edit log: io.Appender, earlier: Ledger) -> Ledger {
       and if found.size == old log.size { log.contents(found) == ledger.mended(found) }
   }
 
-  claim if succeeds { log.synced_size == log.size }
+  claim if succeeds { log.synced_size == log.size and result.covers(earlier) }
 
   contents = log.file.read_all()
   kept = ledger.without_unfinished_line(contents)

@@ -107,6 +107,73 @@ test "a fare that the total can't hold isn't written" with Audit = AuditFile.ope
   expect io.read_text(path) == ledger.header() + line
 }
 
+type Id = a | b | c
+
+type Step =
+  | charge(console: Bool, id: Id)
+  | total(console: Bool)
+  | delete_line(id: Id)
+  | move_away_or_back
+
+type Steps = List<Step> where it.size <= 16
+
+// Returns each line's cells, without the program's reader.
+fn cells_in(name: Path) -> List<List<Text>> {
+  io.read_text(name).lines()[1..].map(line => line.split(',').map(cell => copy cell))
+}
+
+test "however the file is meddled with, no console charges twice, and each total is the file's" (
+  steps: Steps,
+) {
+  var consoles = [AuditFile.open(path), AuditFile.open(path)]
+  var seen = [Set<Text>(), Set<Text>()], is_away = false
+  for step in steps {
+    current: Path = if is_away { "moved.csv" } else { path }
+    before = io.read_text(current)
+    in_file = Set.of(cells_in(current).map(cells => copy cells[1]))
+    match step {
+      :charge(console, id) => {
+        at = if console { 1 } else { 0 }
+        answer = consoles[at].append(confirmed(classes.Code(id.name), "CARTR"))
+        if is_away or not in_file.has_all(seen[at]) {
+          expect answer is :failed(_) and io.read_text(current) == before
+          continue
+        }
+
+        if in_file.has(id.name) {
+          expect answer is :already_charged(_) and io.read_text(current) == before
+        } else {
+          expect answer is :written(entry) and io.read_text(current) == before + entry.line()
+        }
+
+        seen[at] = in_file
+        seen[at].add(id.name)
+      }
+      :total(console) => {
+        at = if console { 1 } else { 0 }
+        answer = consoles[at].summarize()
+        if is_away or not in_file.has_all(seen[at]) {
+          expect answer is :failed(_)
+          continue
+        }
+
+        cents =
+          cells_in(current).sum(cells => cells[6].replace(".", "").to_int() else panic("a fare"))
+        expect answer == :summary(Summary { vehicles: in_file.size, total: Money.units(cents) })
+        seen[at] = in_file
+      }
+      :delete_line(id) => {
+        kept = before.lines().filter(line => not line.contains(",{id.name},"))
+        io.save(current, kept.join("\n") + "\n")
+      }
+      :move_away_or_back => {
+        io.rename(current, if is_away { path } else { "moved.csv" })
+        is_away = not is_away
+      }
+    }
+  }
+}
+
 const first: Str = "2027-01-07T09:00:00.000Z,1,2,CAR,CAR,,3.00\n"
 const second: Str = "2027-01-07T09:01:00.000Z,2,5,HEAVY,HEAVY,,14.00\n"
 

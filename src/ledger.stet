@@ -56,6 +56,16 @@ pub type Ledger {
 }
   claim @total == @entries.sum(entry => entry.fare)
   claim every entry in @entries { @by_vehicle.has(entry.vehicle) }
+  claim every vehicle, entry in @by_vehicle { entry.vehicle == vehicle and @entries.has(entry) }
+
+pub spec fn Ledger.has_charged(self, vehicle: Str) -> Bool {
+  any entry in @entries { entry.vehicle == vehicle }
+}
+
+// Whether every vehicle that `earlier` has is here too.
+pub spec fn Ledger.covers(self, earlier: Ledger) -> Bool {
+  every entry in earlier.entries { @has_charged(entry.vehicle) }
+}
 
 pub table LedgerError | message: Str {
   not_audit_file      | "it doesn't start with an audit file's header"
@@ -114,9 +124,8 @@ pub fn Ledger.total_with(self, entry: Entry) -> Money {
 
 // Returns the vehicle's entry, if it has been charged.
 pub fn Ledger.find(self, vehicle: Str) -> Entry? {
-  claim if result is none {
-    every entry in @entries { entry.vehicle != vehicle }
-  }
+  claim (result is not none) == @has_charged(vehicle)
+  claim if result is some(entry) { entry.vehicle == vehicle and @entries.has(entry) }
 
   @by_vehicle.get(vehicle)
 }

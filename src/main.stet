@@ -13,6 +13,16 @@ import ./terminal_console { TerminalConsole }
 // There's no way to a charge, or to a new audit line, around the functions that keep the rules.
 claim never uses Audit.append except [booth.serve]
 claim never uses io.Appender.add except [audit.store, audit.load]
+claim never uses audit.store except [audit.AuditFile.append]
+
+// Nothing else changes a file.
+claim never uses files except [
+  files.read,
+  io.open_appender,
+  io.Appender.into_bookmark,
+  audit.store,
+  audit.load,
+]
 
 // An attendant's console, to confirm or override the class that a toll lane sensed.
 data Options {
