@@ -147,6 +147,20 @@ test "moving the audit file stops the console, and the shift continues once it's
   })
 }
 
+test "a feed that's cut short during the shift stops the console" with scenarios {
+  // The second vehicle is too far into the feed for its first read.
+  with_feed("1 CAR 2\n{"\n".repeat(10_000)}2 BUS 2\n", () => {
+    console = start_command(arguments)
+    wait(1s)
+    write_file("feed", "")
+    console.type_text("\n\n")
+    expect console.wait_for_exit(1s) == 3
+    expect console.stderr()
+      == "booth: can't read the sensors: it got shorter while it was being read\n"
+    expect audited() == ["1,2,CAR,CAR,,3.00"]
+  })
+}
+
 test "whatever fails, a fare that was shown is kept, and a restart charges the rest once"
     with scenarios {
   with_feed("1 BUS 2\n2 BUS 2\n", () => {

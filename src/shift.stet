@@ -78,7 +78,11 @@ fn wait_in_empty_lane(edit feed: io.Reader) -> FeedResult {
 // A read that's interrupted leaves its line in the feed.
 fn read_feed(edit feed: io.Reader) -> FeedResult {
   line = feed.read_line() catch e {
-    return if e.reason is :busy | :canceled { :not_yet } else { :failed("{e}") }
+    return match e.reason {
+      :busy | :canceled if tasks.is_canceled() => :not_yet
+      :busy => :failed("it got shorter while it was being read")
+      else => :failed("{e}")
+    }
   }
 
   :line(line else return :ended)

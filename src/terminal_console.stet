@@ -12,7 +12,12 @@ import ./commands
 import ./plain_console
 import ./rules { Decision, Reason, Vehicle }
 
-pub data TerminalConsole { lane: ClassTable }
+// `has_keyboard` is found out once, since a terminal that has hung up looks like a pipe.
+pub type TerminalConsole { lane: ClassTable, has_keyboard: Bool }
+
+pub fn TerminalConsole.new(take lane: ClassTable) -> TerminalConsole {
+  TerminalConsole { lane, has_keyboard: Terminal.is_terminal(:input) }
+}
 
 pub TerminalConsole is Attendant {
   fn ask_class(self, vehicle: Vehicle) -> Attendant.ask_class {
@@ -59,7 +64,7 @@ pub TerminalConsole is Attendant {
   // This leaves the editing to the terminal, which keeps a half-typed command if a vehicle arrives.
   // Otherwise the Enter that ends the command would confirm that vehicle.
   fn listen(self) -> Attendant.listen {
-    if not Terminal.is_terminal(:input) {
+    if not @has_keyboard {
       _ = tasks.sleep(forever)  // Piped lines are the answers for vehicles that are still to come.
       return :canceled
     }

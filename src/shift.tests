@@ -1,0 +1,51 @@
+// These tests run the real main on fakes that fail in the middle of a shift.
+import system { FakeDisk, FakeEnv, FakeLog, FakeStdin, FakeStdout }
+import unix { FakeTerminal }
+import ./fixtures
+import ./main as program
+import ./terminal_console { TerminalConsole }
+
+with Fs, Disk, FileInfo, FileControl = FakeDisk.new(),
+  Env = FakeEnv {
+    arguments: ["--classes", "classes.csv", "--sensors", "feed", "--audit", "shift.csv"],
+    trusts_arguments: true,
+  },
+  Stdout, Console = FakeStdout.new(),
+  Log = FakeLog.new(),
+  Terminal = FakeTerminal { attached: false }
+
+fn audited() -> List<Text> { fixtures.without_times(io.read_text("shift.csv")) }
+
+// Fails where the input would have ended.
+type FailingKeyboard {}
+
+FailingKeyboard is Stdin {
+  fn read(self, max_bytes: Int) -> Stdin.read {
+    answer = Stdin.read(max_bytes)
+    if answer is :closed { :failed(:other) } else { answer }
+  }
+
+  forward read_into, open_file, stat_file
+}
+
+test "a keyboard that fails at any question stops the console, and a half-typed answer isn't one" {
+  io.save("classes.csv", fixtures.classes_csv)
+  io.save("feed", "1 CAR 2\n2 BUS 2\n")
+  keys = "\n" + each("", "bus", "car\n", "car\n1", "car\n1\n", "car\n1\ny")
+  with Stdin = FakeStdin.new(keys) {
+    with Stdin = FailingKeyboard {} { expect program.main() == 3 }
+  }
+
+  expect Log.lines
+    == [`booth: can't read the attendant's answer: "standard input": the system reported an error`]
+  expect Stdout.out.utf8_lossy().count("Charged") == 1
+  expect audited() == ["1,2,CAR,CAR,,3.00"]
+}
+
+test "a keyboard that hung up just before the lane was empty isn't taken for a pipe"
+    with Stdin = FakeStdin.new("") {
+  Terminal.is_terminal.answer_next(true)
+  console = TerminalConsole.new(fixtures.lane())
+  Stdin.read.answer_next(:failed(:other))
+  with Attendant = console { expect Attendant.listen() is :stopped(:input_failed(_)) }
+}
