@@ -10,6 +10,15 @@ pub table BadReading | message: Str {
 }
 
 pub fn parse(lane: ClassTable, line: [u8]) -> Vehicle {
+  claim if succeeds {
+    line.utf8() is some(reading)
+      and reading.words().list() is [id_word, class_word, axles_word]
+      and result.id == id_word
+      and lane.classes.has(result.sensed)
+      and result.sensed.has_code(class_word)
+      and axles_word.parse_digits(10) == result.axles
+  }
+
   text = line.utf8() else fail BadReading.wrong_shape
   [id, code, axles] = text.words().list() else fail BadReading.wrong_shape
   count = axles.parse_digits(10) else fail BadReading.bad_axles
