@@ -6,13 +6,37 @@ import ./commands
 import ./rules { Decision, Reason, Vehicle }
 
 pub fn serve(lane: ClassTable, vehicle: Vehicle) {
-  // Only this vehicle is charged, once, and a correction only if it has just been confirmed.
+  // The attendant sees the reading before they're asked about it.
+  claim before Attendant.ask_class(asked) {
+    asked == vehicle and Attendant.show(:arrived(vehicle)) called
+  }
+
+  // Only this vehicle is charged, once, as the class that the attendant chose, and a correction
+  // only if it has just been confirmed.
   claim Audit.append.calls.size <= 1
   claim before Audit.append(decision) { decision.vehicle == vehicle and is_agreed(decision) }
+  claim before Audit.append(decision) { is_chosen(lane, decision) }
+
+  // Enter, or a yes, is the last question, and leads to the charge.
+  claim before Attendant.ask_class(_) { not is_settled() }
+  claim not is_settled() or Audit.append called
+
+  // No vehicle is let through unless the audit file has its line.
+  claim if succeeds {
+    Audit.find(vehicle.id) returned :charged(_)
+      or Audit.append returned :written(_) | :already_charged(_)
+  }
+
+  claim after Audit.append returned :written(entry) { Attendant.show(:charged(entry)) called }
 
   // A fare is shown as charged only after its audit line has been written.
   claim before Attendant.show(notice) {
-    if notice is :charged(entry) { Audit.append returned :written(entry) }
+    match notice {
+      :charged(entry) => Audit.append returned :written(entry)
+      :already_charged(entry) => Audit.find(vehicle.id) returned :charged(entry)
+        or Audit.append returned :already_charged(entry)
+      else => true
+    }
   }
 
   match Audit.find(vehicle.id) {
@@ -23,11 +47,33 @@ pub fn serve(lane: ClassTable, vehicle: Vehicle) {
   }
 }
 
+// The attendant's last answer about this vehicle was Enter for the sensed class, or else named the
+// charged class in the lane's table.
+spec fn is_chosen(lane: ClassTable, decision: Decision) -> Bool {
+  last Attendant.ask_class(decision.vehicle) returned :typed(typed)
+    and if typed.is_blank() {
+      decision.charged == decision.vehicle.sensed
+    } else {
+      lane.is_named(decision.charged, typed.trim())
+    }
+}
+
 // A correction is the one that the attendant last said yes to, with the reason that they last
-// chose.
+// chose. They gave both since they last typed a class.
 spec fn is_agreed(decision: Decision) -> Bool {
-  (decision.charged == decision.vehicle.sensed or last Attendant.confirm(decision) returned :yes)
-    and if decision.reason is some(reason) { last Attendant.ask_reason returned :chosen(reason) }
+  (if decision.charged != decision.vehicle.sensed {
+    last Attendant.confirm(decision) returned :yes
+      and after Attendant.ask_class returned _ { Attendant.confirm called }
+  })
+    and if decision.reason is some(reason) {
+      last Attendant.ask_reason returned :chosen(reason)
+        and after Attendant.ask_class returned _ { Attendant.ask_reason called }
+    }
+}
+
+spec fn is_settled() -> Bool {
+  Attendant.confirm returned :yes
+    or any Attendant.ask_class returned :typed(typed) { typed.is_blank() }
 }
 
 // Asks until the attendant has settled on a class that may be charged.

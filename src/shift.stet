@@ -20,6 +20,13 @@ pub fn run(lane: ClassTable, edit feed: io.Reader) -> Int {
     }
   }
 
+  // Every charge is for the latest reading, and is one of the lane's classes.
+  claim before Audit.append(decision) {
+    last sensors.parse returned vehicle
+      and vehicle == decision.vehicle
+      and lane.classes.has(decision.charged)
+  }
+
   var bad_readings = 0
   Attendant.show(:help)
   serve_all(lane, edit feed, edit bad_readings) catch :closed {}
