@@ -5,10 +5,16 @@ import ./attendant { Attendant, Stop }
 import ./rules { Decision, Reason, Vehicle }
 
 pub fn ask_class(vehicle: Vehicle) -> Attendant.ask_class {
+  claim if result is :typed(answer) { last read_line returned line and line == answer }
+
   :typed(ask("Class [{vehicle.sensed.code}]:") catch why { return :stopped(why) })
 }
 
 pub fn ask_reason() -> Attendant.ask_reason {
+  claim if result is :chosen(reason) {
+    last read_line returned line and line.to_int() == Int(reason) + 1
+  }
+
   for index, reason in Reason.all { Console.print("  {index + 1}. {reason.label}") }
   loop {
     answer = ask("Reason [1-{Reason.all.size}, or Enter to go back]:") catch why {
@@ -24,6 +30,8 @@ pub fn ask_reason() -> Attendant.ask_reason {
 
 // There's no default, so that an Enter that was pressed twice decides nothing.
 pub fn confirm(decision: Decision) -> Attendant.confirm {
+  claim (result is :yes) == (last read_line returned line and line.lower_ascii() is "y" | "yes")
+
   loop {
     answer = ask("{attendant.confirmation_question(decision)} [y/n]") catch why {
       return :stopped(why)
@@ -43,6 +51,11 @@ fn ask(question: Str) -> Text {
 }
 
 pub fn read_line() -> Text {
+  // The end of the input, or a failure, is never taken for an Enter.
+  claim if succeeds {
+    last io.read_stdin_line returned some(bytes) and result == bytes.trim().utf8_lossy()
+  }
+
   line = io.read_stdin_line(system.no_limit) catch e { fail Stop.input_failed("{e}") }
   (line else fail Stop.closed).trim().utf8_lossy()
 }

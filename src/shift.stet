@@ -20,6 +20,9 @@ pub fn run(lane: ClassTable, edit feed: io.Reader) -> Int {
     }
   }
 
+  // Nothing is printed in another way.
+  claim never uses Stdout except [Attendant]
+
   // Every charge is for the latest reading, and is one of the lane's classes.
   claim before Audit.append(decision) {
     last sensors.parse returned vehicle

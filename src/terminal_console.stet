@@ -21,6 +21,11 @@ pub fn TerminalConsole.new(take lane: ClassTable) -> TerminalConsole {
 
 pub TerminalConsole is Attendant {
   fn ask_class(self, vehicle: Vehicle) -> Attendant.ask_class {
+    claim if result is :typed(line) {
+      prompt.Input.read returned :text(line)
+        or plain_console.ask_class(vehicle) returned :typed(line)
+    }
+
     var input = prompt.Input.new("Class [{vehicle.sensed.code}]: ", [])
     input.drops_stray_enter = true  // An Enter from before the vehicle was shown mustn't charge it.
     answer = on_terminal(screen => with screen_io.ScreenIo = screen {
@@ -36,6 +41,11 @@ pub TerminalConsole is Attendant {
   }
 
   fn ask_reason(self) -> Attendant.ask_reason {
+    claim if result is :chosen(reason) {
+      (any prompt.Menu.select returned some(index) { index == Int(reason) })
+        or plain_console.ask_reason returned :chosen(reason)
+    }
+
     var menu =
       prompt.Menu.new("Reason (Esc to go back)", Reason.all.map(reason => copy reason.label))
     answer: Attendant.ask_reason? = on_terminal(screen => with screen_io.ScreenIo = screen {
@@ -52,6 +62,12 @@ pub TerminalConsole is Attendant {
   }
 
   fn confirm(self, decision: Decision) -> Attendant.confirm {
+    claim if result is :yes {
+      prompt.confirm returned true or plain_console.confirm(decision) returned :yes
+    }
+
+    claim before prompt.confirm(_, default) { default is none }
+
     answer = on_terminal(screen => with screen_io.ScreenIo = screen {
       prompt.confirm(attendant.confirmation_question(decision), default: none)
     }) catch why {
