@@ -137,6 +137,14 @@ pub fn missing_ending(contents: [u8]) -> Text {
 
 // Returns the file as it is once it's ready for the next line.
 pub fn mended(contents: [u8]) -> List<u8> {
+  // It makes up no row.
+  spec whole = without_unfinished_line(contents)
+  claim if whole.is_empty() {
+    result == header().bytes
+  } else {
+    result == whole or result == whole + ['\n']
+  }
+
   kept = without_unfinished_line(contents)
   concat([kept, missing_ending(kept)])
 }

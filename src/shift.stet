@@ -23,6 +23,9 @@ pub fn run(lane: ClassTable, edit feed: io.Reader) -> Int {
   // Nothing is printed in another way.
   claim never uses Stdout except [Attendant]
 
+  // No vehicle that has been read is passed over.
+  claim after sensors.parse returned vehicle { booth.serve(lane, vehicle) called }
+
   // Every charge is for the latest reading, and is one of the lane's classes.
   claim before Audit.append(decision) {
     last sensors.parse returned vehicle
