@@ -19,6 +19,7 @@ the shift's audit file.
 A lower class asks for a reason from a menu, and is refused if the vehicle has more axles than that
 class allows. Every correction ends with a y/n question. To continue a shift, run the same command
 again: vehicles that are in the audit file aren't charged again. A new shift takes a new audit file.
+If the file is moved during a shift, the console stops. Put it back before you restart.
 
 Answers can also be piped in, one to a line, with reasons given by number:
 
@@ -40,19 +41,45 @@ The exit code is 0 normally, 1 if a sensor line couldn't be used, 2 if the conso
 and 3 if the audit file, the sensors or the input failed during the shift.
 
 ## What's proved
+- Nothing is charged until the attendant has been shown the vehicle and has answered. Enter charges
+  only the sensed class. A typed code charges only the class in the lane's table that has that code,
+  or else the one class whose code starts that way.
 - A class that's earlier in the table than the sensed one, or cheaper, is never charged without a
-  reason that the attendant chose, nor when the measured axles exceed its maximum.
-- A correction is charged only if the attendant's last confirmation was a yes to that correction.
+  reason that the attendant chose, nor when the measured axles exceed its maximum. The order, the
+  fares and the maximums are those of the table's rows, and the vehicle is the one in the sensor line.
+- A correction is charged only after a yes to that correction. Neither the yes nor the reason can be
+  left over from an earlier attempt. The end of the input is never taken for an answer.
+- Enter or a yes always sends the charge to the audit file, and the console doesn't move on from a
+  valid reading until its vehicle has been written or found there.
 - A fare is shown as charged only after its audit entry has been written and synced. That entry has
   the vehicle's id, its axles, the sensed and charged classes, the reason and the charged fare.
-- The shift total is the sum of the fares in the audit entries that the console holds, and no entry
-  is written for a vehicle that's among them.
+- Each shift total is the sum of the fares in the rows that were just read from the audit file,
+  without any unfinished last line. Mending the file removes no row before the last, nor one that
+  has its line break unless there are zeros in the file.
+- A running console never writes a second line for a vehicle that it has written or read in the
+  audit file, whatever happens to that file. It reads the file when it starts.
+
+## Where the proofs stop
+- At the CSV library: they're about the rows that it reads, and the entry that it's given to write.
+- At the answers that the prompt library, or a line of input, gives, and at the notice that's handed
+  over to be printed. They don't cover the wording on the screen.
+- At the disk. They take a sync at its word, and between totals they trust the file's identity, size
+  and times to show whether it has changed. They say nothing of a crash.
+- At a restart. The audit file is the only record, so a console that's started on a file that has
+  lost lines, or with none, will charge those vehicles again.
+
+## What's checked as it runs
+- Before each vehicle, charge and total, that the audit file is still there, and if it has changed,
+  that it still has every vehicle that the console knew was charged. If not, the console stops.
+- That codes and ids are well formed, that no fare is negative, and that the total doesn't overflow.
 
 ## What's only tested
-- That the entries that the console holds are those in the file, and read back as they were written.
-  This is tested with kills, power cuts, a failing disk, two consoles at once and a shift of 50,000
-  vehicles.
-- That a class that's allowed does get charged.
-- Reading the class table and the sensor lines, completing codes, turning keys into answers, and the
-  wording on the screen. Whole shifts are compared with a simple model, and one is run at a real
-  terminal.
+- That an audit line reads back as it was written, and that the file stays right through kills,
+  power cuts, a failing disk, two consoles at once and a shift of 50,000 vehicles. A file that's
+  moved or loses lines under two consoles is compared with a simple model.
+- That a valid table, reading or audit file is accepted, and that a correction that's allowed gets
+  as far as the y/n question.
+- That a keyboard or a feed that fails during a shift stops the console, and charges nothing more.
+- The command line and its exit codes, splitting the feed into lines, Tab completion, turning keys
+  into answers, and the wording on the screen. Whole shifts are compared with a simple model, and
+  one is run at a real terminal.
