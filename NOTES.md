@@ -41,8 +41,9 @@
 - The console keeps no queue of its own. After a restart, a vehicle that was waiting is asked about
   only if the feed gives it again, as a file does and a pipe doesn't.
 - If the keyboard or the feed can't be read, or the feed is a file that's cut short before it has
-  been read, the console stops without charging the waiting vehicle or showing the total. A terminal
-  that hangs up at a question with Tab completion or a menu ends it with SIGHUP, and not exit code 3.
+  been read, the console stops without charging the waiting vehicle or showing the total. But a
+  terminal that hangs up during a question shows the total and ends the console with SIGHUP, unless
+  it gets the plain questions.
 - If an audit line can't be written, the console stops without showing the fare as charged.
 - If the audit file is gone, or has lost the line of a vehicle that the console knew was charged,
   the console stops at its next vehicle, charge or total, and writes nothing. It follows any other

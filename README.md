@@ -46,11 +46,11 @@ and 3 if the audit file, the sensors or the input failed during the shift.
   or else the one class whose code starts that way.
 - A class that's earlier in the table than the sensed one, or cheaper, is never charged without a
   reason that the attendant chose, nor when the measured axles exceed its maximum. The order, the
-  fares and the maximums are those of the table's rows, and the vehicle is the one in the sensor line.
+  fares and the maximums are those of the table's rows, and the axles are those in the sensor line.
 - A correction is charged only after a yes to that correction. Neither the yes nor the reason can be
-  left over from an earlier attempt. The end of the input is never taken for an answer.
-- Enter or a yes always sends the charge to the audit file, and the console doesn't move on from a
-  valid reading until its vehicle has been written or found there.
+  left over from an earlier attempt. The end of the input is never taken for an Enter or a yes.
+- The console doesn't move on from a reading that it has accepted until that vehicle has been
+  written to the audit file or found there.
 - A fare is shown as charged only after its audit entry has been written and synced. That entry has
   the vehicle's id, its axles, the sensed and charged classes, the reason and the charged fare.
 - Each shift total is the sum of the fares in the rows that were just read from the audit file,
@@ -77,8 +77,8 @@ and 3 if the audit file, the sensors or the input failed during the shift.
 - That an audit line reads back as it was written, and that the file stays right through kills,
   power cuts, a failing disk, two consoles at once and a shift of 50,000 vehicles. A file that's
   moved or loses lines under two consoles is compared with a simple model.
-- That a valid table, reading or audit file is accepted, and that a correction that's allowed gets
-  as far as the y/n question.
+- That a valid table, reading, audit file or answer is accepted, and that a class that's allowed
+  does get charged.
 - That a keyboard or a feed that fails during a shift stops the console, and charges nothing more.
 - The command line and its exit codes, splitting the feed into lines, Tab completion, turning keys
   into answers, and the wording on the screen. Whole shifts are compared with a simple model, and

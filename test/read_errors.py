@@ -54,7 +54,8 @@ def hang_up(device, term, next_reading, prompt, last_words, exit_code):
 
 
 NO_ANSWER = "booth: can't read the attendant's answer: "
+NO_SENSORS = "booth: can't read the sensors: "
 hang_up("keyboard", "dumb", b"2 BUS 2\n", "Class [BUS]", NO_ANSWER, 3)
 hang_up("keyboard", "xterm", b"", "Waiting for a vehicle.", NO_ANSWER, 3)
 hang_up("keyboard", "xterm", b"2 BUS 2\n", "Class [BUS]", "Shift total: 3.00", -signal.SIGHUP)
-hang_up("sensors", "xterm", b"2 BUS 1", "Waiting for a vehicle.", "booth: can't read the sensors: ", 3)
+hang_up("sensors", "xterm", b"2 BUS 1", "Waiting for a vehicle.", NO_SENSORS, 3)
