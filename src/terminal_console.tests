@@ -84,6 +84,13 @@ test "an Enter that's pressed twice doesn't charge the next vehicle" with scenar
   })
 }
 
+test "an answer that's typed again doesn't charge the next vehicle" with scenarios {
+  at_terminal("1 CAR 2\n2 CAR 5\n", each("", "TERM=dumb"), console => {
+    press(console, "\rcar\r", "Vehicle 2")
+    expect audited() == ["1,2,CAR,CAR,,3.00"]
+  })
+}
+
 test "Ctrl-C or Ctrl-D at any question closes the console, and charges nothing" with scenarios {
   at_terminal("1 BUS 2\n", "", console => {
     (keys, question) = each(("", "Class"), ("car\r", "Reason"), ("heavy\r", "[y/n]"))
