@@ -91,6 +91,31 @@ test "an answer that's typed again doesn't charge the next vehicle" with scenari
   })
 }
 
+table EarlyKeys | typed: Str {
+  enter         | "\r"
+  space         | " "
+  tab           | "\t"
+  up            | "\u{1b}[A"
+  backspace     | "\u{7f}"
+  sensed_code   | "bus\r"
+  higher_class  | "heavy\ry\r"
+  lower_class   | "car\r1\ry\r"
+  total         | "/total\r"
+}
+
+type TypedAhead = List<EarlyKeys> where it.size <= 5
+
+test "nothing that's typed before a vehicle is shown answers for it" (early: TypedAhead)
+    with scenarios {
+  at_terminal("1 CAR 2\n2 BUS 2\n", each("", "TERM=dumb"), console => {
+    press(console, "\r{early.map(keys => copy keys.typed).join("")}\r", "Class [BUS]")
+    expect audited() == ["1,2,CAR,CAR,,3.00"]
+
+    press(console, "truck\ry\r", "Charged 9.00")
+    expect audited() == ["1,2,CAR,CAR,,3.00", "2,2,BUS,TRUCK,,9.00"]
+  })
+}
+
 test "Ctrl-C or Ctrl-D at any question closes the console, and charges nothing" with scenarios {
   at_terminal("1 BUS 2\n", "", console => {
     (keys, question) = each(("", "Class"), ("car\r", "Reason"), ("heavy\r", "[y/n]"))
