@@ -31,8 +31,8 @@
 - Typing the sensed class's own code is the same as pressing Enter.
 - The y/n question has no default. Answering no, or Esc at the reasons menu, goes back to the class
   prompt and forgets the reason.
-- At a terminal, an Enter that was pressed before a vehicle was shown doesn't confirm it. One with
-  `TERM=dumb` gets the plain questions, and only ignores an Enter while the lane is empty.
+- At a terminal, a line that was entered before a vehicle was shown is dropped, so it can't answer
+  for that vehicle. A half-typed line is kept. One with `TERM=dumb` gets the plain questions.
 - Ctrl-C or Ctrl-D at a question, or the end of piped answers, acts as `/quit`. In an empty lane or
   at a plain question, Ctrl-C ends the console without showing the total.
 - A sensor line that's malformed or has an unknown class is shown as NOT CHARGED, gets no audit

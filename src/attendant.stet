@@ -7,6 +7,9 @@ import ./rules { Decision, Reason, Vehicle }
 import ./sensors { BadReading }
 
 pub port Attendant {
+  // Drops the lines that are waiting to be read, which can't be about a vehicle that's just come.
+  drop_typed_lines() within forever -> dropped | stopped(Stop)
+
   ask_class(vehicle: Vehicle) within forever -> typed(Text) | stopped(Stop)
   ask_reason() within forever -> chosen(Reason) | back | stopped(Stop)
   confirm(decision: Decision) within forever -> yes | no | stopped(Stop)

@@ -11,6 +11,13 @@ pub fn serve(lane: ClassTable, vehicle: Vehicle) {
     asked == vehicle and Attendant.show(:arrived(vehicle)) called
   }
 
+  // What they typed before they saw it is no answer.
+  claim before Attendant.ask_class(_) {
+    after Attendant.show(notice) returned _ {
+      if notice is :arrived(_) { Attendant.drop_typed_lines returned :dropped }
+    }
+  }
+
   // Only this vehicle is charged, once, as the class that the attendant chose, and a correction
   // only if it has just been confirmed.
   claim Audit.append.calls.size <= 1
@@ -78,7 +85,7 @@ spec fn is_settled() -> Bool {
 
 // Asks until the attendant has settled on a class that may be charged.
 fn decide(lane: ClassTable, vehicle: Vehicle) -> Decision {
-  Attendant.show(:arrived(vehicle))
+  announce(vehicle)
   loop {
     class = ask_class(lane, vehicle) else continue
     reason: Reason? = match rules.judge(vehicle, class) {
@@ -96,6 +103,15 @@ fn decide(lane: ClassTable, vehicle: Vehicle) -> Decision {
     decision = Decision.new(vehicle, class, reason)
     if not decision.is_correction() or confirm(decision) { return decision }
     Attendant.show(:not_corrected)
+  }
+}
+
+fn announce(vehicle: Vehicle) {
+  Attendant.show(:arrived(vehicle))
+  match Attendant.drop_typed_lines() {
+    :dropped => {}
+    :stopped(why) => fail why
+    :timed_out | :canceled | :malformed => fail Stop.interrupted
   }
 }
 

@@ -7,6 +7,7 @@ import ./fixtures { lane, vehicle }
 type FakeAttendant { shown: List<Text> = [] }
 
 FakeAttendant is Attendant {
+  fn drop_typed_lines(self) -> Attendant.drop_typed_lines { :dropped }
   fn ask_class(self, _vehicle: Vehicle) -> Attendant.ask_class { :stopped(:closed) }
   fn ask_reason(self) -> Attendant.ask_reason { :stopped(:closed) }
   fn confirm(self, _decision: Decision) -> Attendant.confirm { :stopped(:closed) }

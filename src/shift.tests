@@ -49,3 +49,18 @@ test "a keyboard that hung up just before the lane was empty isn't taken for a p
   Stdin.read.answer_next(:failed(:other))
   with Attendant = console { expect Attendant.listen() is :stopped(:input_failed(_)) }
 }
+
+test "a keyboard that ends or fails as a vehicle is shown stops the console" {
+  io.save("classes.csv", fixtures.classes_csv)
+  io.save("feed", "1 CAR 2\n")
+  Terminal.is_terminal.answer_next(true)
+  with Stdin = FakeStdin.new("\n") {
+    if each(true, false) {
+      expect program.main() == 0
+    } else {
+      with Stdin = FailingKeyboard {} { expect program.main() == 3 }
+    }
+  }
+
+  expect Stdout.out.utf8_lossy().contains("Vehicle 1") and audited().is_empty()
+}

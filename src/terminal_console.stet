@@ -1,5 +1,6 @@
 // Asks the attendant's questions at a terminal, with Tab completion and a menu. Without a terminal
 // that can do those, it asks them as the plain console does.
+import io
 import screen_io
 import system
 import tasks
@@ -12,6 +13,9 @@ import ./commands
 import ./plain_console
 import ./rules { Decision, Reason, Vehicle }
 
+// Keys that come this soon after a vehicle is shown were pressed before anyone could read it.
+const reaction_time = 50ms
+
 // `has_keyboard` is found out once, since a terminal that has hung up looks like a pipe.
 pub type TerminalConsole { lane: ClassTable, has_keyboard: Bool }
 
@@ -20,6 +24,18 @@ pub fn TerminalConsole.new(take lane: ClassTable) -> TerminalConsole {
 }
 
 pub TerminalConsole is Attendant {
+  // Between questions, a terminal hands over only whole lines, so a half-typed command is kept.
+  fn drop_typed_lines(self) -> Attendant.drop_typed_lines {
+    if not @has_keyboard { return :dropped }  // Piped answers are all given in advance.
+    loop {
+      keys = tasks.limit_waits(reaction_time, () => io.read_stdin_chunk()) catch e {
+        return if e.reason is :busy { :dropped } else { :stopped(:input_failed("{e}")) }
+      }
+
+      if keys is none { return :stopped(:closed) }
+    }
+  }
+
   fn ask_class(self, vehicle: Vehicle) -> Attendant.ask_class {
     claim if result is :typed(line) {
       prompt.Input.read returned :text(line)
@@ -27,7 +43,7 @@ pub TerminalConsole is Attendant {
     }
 
     var input = prompt.Input.new("Class [{vehicle.sensed.code}]: ", [])
-    input.drops_stray_enter = true  // An Enter from before the vehicle was shown mustn't charge it.
+    input.drops_stray_enter = true  // A second Enter after a command mustn't charge the vehicle.
     answer = on_terminal(screen => with screen_io.ScreenIo = screen {
       input.read(complete: typed => completions(@lane, typed))
     }) catch why {

@@ -1,5 +1,6 @@
 #!/usr/bin/env python3
 """Runs the built program at a real terminal, with the sensors on a named pipe."""
+import fcntl
 import os
 import pty
 import select
@@ -67,8 +68,22 @@ def at_a_terminal(sensors):
         expect(screen, "Class [CAR]")
         press("\r", "Charged 3.00: vehicle 2 as CAR")
 
+        # Answers that are typed while the audit file is busy aren't taken for the next vehicle's.
+        os.write(sensors, b"3 CAR 2\n4 BUS 2\n")
+        expect(screen, "Class [CAR]")
+        with open("typed.csv") as busy:
+            fcntl.flock(busy, fcntl.LOCK_SH)
+            os.write(screen, b"\r \r")
+            time.sleep(0.2)
+            os.write(screen, b"car\r\x1b[B\ry\r")
+            time.sleep(0.2)
+        expect(screen, "Class [BUS]")
+        press("/total\r", "Shift total: 9.00 from 3 vehicles")
+        expect(screen, "Class [BUS]")
+        press("\r", "Charged 6.00: vehicle 4 as BUS")
+
         expect(screen, "Waiting for a vehicle.")
-        press("/quit\r", "Shift total: 6.00 from 2 vehicles")
+        press("/quit\r", "Shift total: 15.00 from 4 vehicles")
         assert console.wait(30) == 0
     finally:
         console.kill()
