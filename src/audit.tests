@@ -213,3 +213,13 @@ test "a file that's damaged or isn't an audit file is left alone" {
   expect reopened(contents) fails _
   expect io.read_text(path) == contents
 }
+
+test "a last line that a person or a spreadsheet saved without a line break isn't removed" {
+  contents = each(
+    (ledger.header() + first + second).replace(".00\n", "\n").trim_end().replace("\n", "\r\n"),
+    ledger.header() + first + second.replace(",,", ",").trim_end(),
+    "{ledger.header()}{first}Checked by Ann",
+  )
+  expect reopened(contents) fails _
+  expect io.read_text(path) == contents
+}
