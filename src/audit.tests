@@ -1,4 +1,5 @@
 import io
+import printf
 import system { FakeDisk }
 import ./fixtures { class, vehicle }
 
@@ -222,4 +223,66 @@ test "a last line that a person or a spreadsheet saved without a line break isn'
   )
   expect reopened(contents) fails _
   expect io.read_text(path) == contents
+}
+
+data Charge { id: u8, axles: u8, reason: rules.Reason?, cents: u16, micros: u32 }
+
+type Charges = List<Charge> where 1 <= it.size <= 3
+
+// Returns the file that a console would have written.
+fn file_of(charges: [Charge]) -> Text {
+  lines = charges.map(
+    made => Entry {
+      time: Moment.epoch() + 1us * Int(made.micros),
+      vehicle: classes.Code("V-{made.id}"),
+      axles: made.axles,
+      sensed: "TRUCK",
+      charged: "CAR",
+      reason: made.reason,
+      fare: Money.units(made.cents),
+    }.line()
+  )
+  ledger.header() + lines.join("")
+}
+
+// What a person, an editor or a spreadsheet may do to the file, besides dropping its last line
+// break.
+data Edits {
+  drops_trailing_zeros: Bool,
+  respells_times: Bool,
+  drops_last_comma: Bool,
+  note: Text?,
+  uses_cr_lf: Bool,
+  adds_byte_order_mark: Bool,
+}
+
+fn edited(written: Str, edits: Edits) -> Text {
+  var text = copy written
+  if edits.drops_trailing_zeros { text = text.replace("0\n", "\n").replace(".0\n", "\n") }
+  if edits.respells_times { text = text.replace("-01T", "-01 ") }
+  if edits.drops_last_comma and text.cut_last(',') is (before, some(after)) {
+    text = "{before}{after}"
+  }
+
+  if edits.note is some(note) { text += "Note: {printf.replace_control_chars(note)}\n" }
+  text = text.lines().join(if edits.uses_cr_lf { "\r\n" } else { "\n" })
+  if edits.adds_byte_order_mark { "\u{feff}{text}" } else { text }
+}
+
+test "opening removes nothing, unless a crash could have left the file just as it is" (
+  charges: Charges,
+  edits: Edits,
+) {
+  written = file_of(charges)
+  saved = edited(written, edits)
+  if written.starts_with(saved) { return }
+
+  _ = reopened(saved) catch _ {}
+  expect io.read_text(path).starts_with(saved)
+}
+
+test "wherever a crash cuts a line, opening removes it and no other" (charges: Charges, lost: u8) {
+  (earlier, written) = (file_of(charges[..charges.size - 1]), file_of(charges))
+  kept = Int(lost) % (written.size - earlier.size - 1)
+  expect reopened(written.first_bytes(earlier.size + kept)) == earlier
 }
