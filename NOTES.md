@@ -48,6 +48,8 @@
 - If the audit file is gone, or has lost the line of a vehicle that the console knew was charged,
   the console stops at its next vehicle, charge or total, and writes nothing. It follows any other
   edit, such as a changed fare.
-- A last audit line that a crash left unfinished is removed, and quoted on standard error. Any other
-  line that can't be read stops the console until someone mends the file.
+- A last audit line that a crash could have left unfinished is removed, and quoted on standard
+  error. It has zeros in it, or is just the start of a line. But if it gets as far as the fare, in a
+  file that another program has rewritten, it stops the console until someone mends the file. So
+  does any other line that can't be read.
 - Two consoles may share an audit file. The first to answer for a vehicle charges it.

@@ -25,7 +25,7 @@ pub type AuditFile { path: Path, known: Ledger, bookmark: io.Bookmark? }
     every load(_, _) returned loaded { @known.covers(loaded) }
   }
 
-pub type AuditError = gone | line_lost(vehicle: Code)
+pub type AuditError = gone | line_lost(vehicle: Code) | last_line_in_doubt
 
 pub AuditError is Shown {
   fn text(self) -> Text {
@@ -33,6 +33,8 @@ pub AuditError is Shown {
       :gone => "it has been moved or removed. Put it back before you restart"
       :line_lost(vehicle) =>
         "it has lost vehicle {vehicle}'s line. Put that back before you restart"
+      :last_line_in_doubt =>
+        "its last line may be cut short. Check the fare there, and end it with a line break"
     }
   }
 }
@@ -153,18 +155,18 @@ fn load(edit log: io.Appender, earlier: Ledger) -> Ledger {
 
   contents = log.file.read_all()
   kept = ledger.without_unfinished_line(contents)
+  unfinished = contents[kept.size..]
   ending = ledger.missing_ending(kept)
   loaded = Ledger.parse(ledger.mended(contents))
+  if loaded.is_in_doubt(kept, unfinished) { fail AuditError.last_line_in_doubt }
   if earlier.entries.first_where(entry => loaded.find(entry.vehicle) is none) is some(lost) {
     fail AuditError.line_lost(lost.vehicle)
   }
 
-  if kept.size < contents.size {
+  if not unfinished.is_empty() {
     log.cut_to(kept.size)
     log.sync()  // Otherwise a power cut could mix the removed bytes with the next ones.
-    Log.line(
-      "booth: removed an unfinished line from the audit file: {contents[kept.size..].utf8_lossy()}"
-    )
+    Log.line("booth: removed an unfinished line from the audit file: {unfinished.utf8_lossy()}")
   }
 
   if not ending.is_empty() { log.add(ending) }

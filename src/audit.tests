@@ -225,6 +225,13 @@ test "a last line that a person or a spreadsheet saved without a line break isn'
   expect io.read_text(path) == contents
 }
 
+test "a short fare in a spreadsheet's file counts once its line has been ended" {
+  saved = (ledger.header() + first + second).replace(".00\n", "\r\n")
+  expect reopened(saved.trim_end()) fails AuditError.last_line_in_doubt
+  expect reopened(saved) == saved
+  expect AuditFile.open(path).known.total == 17
+}
+
 data Charge { id: u8, axles: u8, reason: rules.Reason?, cents: u16, micros: u32 }
 
 type Charges = List<Charge> where 1 <= it.size <= 3

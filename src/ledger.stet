@@ -174,7 +174,7 @@ pub fn without_unfinished_line(contents: [u8]) -> [u8] {
   }
 
   last_line = written[at + 1..]
-  is_finished = not last_line.has(0) and (last_line.ends_with("\n") or has_whole_fare(last_line))
+  is_finished = not last_line.has(0) and (last_line.ends_with("\n") or not is_cut_short(last_line))
   if is_finished { written } else { written[..at + 1] }
 }
 
@@ -188,7 +188,42 @@ fn is_unfinished_header(line: [u8]) -> Bool {
   true
 }
 
-fn has_whole_fare(line: [u8]) -> Bool {
-  fare = line.split(',').get(csv.column_names<Entry>().size - 1) else return false
-  fare.cut('.') is (_, some(cents)) and cents.size >= Money.places
+// Whether the line could be the start of one that a console writes, short of its whole fare.
+fn is_cut_short(line: [u8]) -> Bool {
+  for column, cell in line.split(',').list() {
+    is_start = match csv.column_names<Entry>().get(column) else return false {
+      "time" => starts_time(cell)
+      "axles" => is_digits(cell)
+      "reason" => Reason.all.any(reason => reason.name.bytes.starts_with(cell))
+      "fare" => starts_fare(cell)
+      else => cell.is_empty() or Code.of(cell.utf8_lossy()) is not none
+    }
+
+    if not is_start { return false }
+  }
+
+  true
+}
+
+fn starts_time(cell: [u8]) -> Bool {
+  shape = cell.map(byte => if byte.is_digit() { u8('0') } else { byte })
+  "0000-00-00T00:00:00.000Z".bytes.starts_with(shape)
+    or "0000-00-00T00:00:00.000000Z".bytes.starts_with(shape)
+}
+
+fn starts_fare(cell: [u8]) -> Bool {
+  (whole, cents) = cell.cut('.')
+  places = cents else []
+  is_digits(whole) and is_digits(places) and places.size < Money.places
+}
+
+fn is_digits(cell: [u8]) -> Bool { cell.all(byte => byte.is_digit()) }
+
+// Whether the `unfinished` line after `kept`, which are this ledger's lines, may be whole after
+// all. A spreadsheet saves 4.50 as 4.5, so a short fare only points to a crash if the rest of the
+// file is just as a console writes it.
+pub fn Ledger.is_in_doubt(self, kept: [u8], unfinished: [u8]) -> Bool {
+  if kept.is_empty() or unfinished.has(0) { return false }
+  reaches_fare = unfinished.split(',').count() == csv.column_names<Entry>().size
+  reaches_fare and kept != (header() + @entries.map(entry => entry.line()).join("")).bytes
 }
