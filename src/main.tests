@@ -161,6 +161,22 @@ test "a feed that's cut short during the shift stops the console" with scenarios
   })
 }
 
+test "a feed that's added to during the shift isn't taken to have ended" with scenarios {
+  with_feed(each("1 CAR 2\n", "1 CAR 2\n2 HEAVY 1"), () => {
+    console = start_command(arguments)
+    wait(1s)
+    write_file("feed", "1 CAR 2\n2 HEAVY 10\n")
+    console.type_text("\ncar\n1\ny\n/quit\n")
+    expect console.wait_for_exit(1s) == 3
+    expect console.stderr()
+      == "booth: can't read the sensors: the file has changed. Restart to read the rest\n"
+    expect audited() == ["1,2,CAR,CAR,,3.00"]
+
+    expect totals(run_command(arguments, input: "\n")) == ["17.00 from 2 vehicles"]
+    expect audited() == ["1,2,CAR,CAR,,3.00", "2,10,HEAVY,HEAVY,,14.00"]
+  })
+}
+
 test "whatever fails, a fare that was shown is kept, and a restart charges the rest once"
     with scenarios {
   with_feed("1 BUS 2\n2 BUS 2\n", () => {
