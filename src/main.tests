@@ -177,6 +177,33 @@ test "a feed that's added to during the shift isn't taken to have ended" with sc
   })
 }
 
+type AxleCounts = List<u8> where 1 <= it.size <= 4
+
+test "wherever the sensors had got to in a feed file, each vehicle is charged as they wrote it" (
+  counts: AxleCounts,
+  cut: u8,
+) with scenarios {
+  var rest = "", lines = ["first,2,CAR,CAR,,3.00"].map(line => copy line)
+  for id, axles in counts {
+    rest += "{id} HEAVY {axles}\n"
+    lines.push("{id},{axles},HEAVY,HEAVY,,14.00")
+  }
+
+  written = rest.first_bytes(Int(cut) % rest.size)
+  answers = "\n".repeat(lines.size)
+  with_feed("first CAR 2\n{written}", () => {
+    console = start_command(arguments)
+    wait(1s)
+    write_file("feed", "first CAR 2\n{rest}")
+    console.type_text(answers)
+    expect console.wait_for_exit(1s) == 3
+    expect audited() == lines[..1 + written.count("\n")]
+
+    expect run_command(arguments, input: answers).exit_code == 0
+    expect audited() == lines
+  })
+}
+
 test "whatever fails, a fare that was shown is kept, and a restart charges the rest once"
     with scenarios {
   with_feed("1 BUS 2\n2 BUS 2\n", () => {
