@@ -31,7 +31,8 @@ Answers can also be piped in, one to a line, with reasons given by number:
   empty `max_axles` means any number. A fare has up to two decimal places.
 - **`--sensors`** has a line such as `1041 CAR 2` for each vehicle: an id that's unique in the
   shift, the sensed class and the axle count. The console stops when this ends, so for a live lane
-  use a named pipe that the sensors keep open.
+  use a named pipe that the sensors keep open. A file is read as it was at the start. If it has
+  changed by the end, the console says so, and a restart reads the rest.
 - **`--audit`** is a CSV file with a line for each charged vehicle, and times in UTC:
 
       time,vehicle,axles,sensed,charged,reason,fare

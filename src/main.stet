@@ -6,7 +6,7 @@ import ./attendant { Attendant }
 import ./audit { Audit, AuditFile }
 import ./booth
 import ./classes { ClassTable }
-
+import ./feed { Feed }
 import ./shift
 import ./terminal_console { TerminalConsole }
 
@@ -45,7 +45,7 @@ fn main() -> u8 {
     return report(2, "can't use the class table: {e}")
   }
 
-  var feed = io.reader(options.sensors.path()) catch e {
+  var feed = Feed.open(options.sensors.path()) catch e {
     return report(2, "can't read the sensors: {e}")
   }
 

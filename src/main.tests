@@ -65,6 +65,13 @@ test "the end of the input isn't an answer, and a restart picks up at that vehic
   })
 }
 
+test "a feed that an editor saved is read to its last line" with scenarios {
+  with_feed("\u{feff}1 CAR 2\r\n\r\n2 BUS 3", () => {
+    expect run_command(arguments, input: "\n\n").exit_code == 0
+    expect audited() == ["1,2,CAR,CAR,,3.00", "2,3,BUS,BUS,,6.00"]
+  })
+}
+
 test "a bad reading is reported, and the lane carries on" with scenarios {
   with_feed("1 VAN 2\n2 CAR 2\n", () => {
     outcome = run_command(arguments, input: "\n")

@@ -1,16 +1,16 @@
 // Serves each vehicle that the sensors report.
-import io
 import tasks
 import ./attendant { Attendant, Stop }
 import ./audit { Audit }
 import ./booth
 import ./classes { ClassTable }
 import ./commands
+import ./feed { Feed, FeedResult }
 import ./sensors
 
 // Runs until the feed ends or the attendant closes the console, and returns how many readings
 // couldn't be used.
-pub fn run(lane: ClassTable, edit feed: io.Reader) -> Int {
+pub fn run(lane: ClassTable, edit feed: Feed) -> Int {
   // Every amount that's shown as taken is one that the audit file reported.
   claim before Attendant.show(notice) {
     match notice {
@@ -40,7 +40,7 @@ pub fn run(lane: ClassTable, edit feed: io.Reader) -> Int {
   bad_readings
 }
 
-fn serve_all(lane: ClassTable, edit feed: io.Reader, edit bad_readings: Int) {
+fn serve_all(lane: ClassTable, edit feed: Feed, edit bad_readings: Int) {
   var line_number = 0
   while next_line(edit feed) is some(line) {
     line_number += 1
@@ -58,11 +58,9 @@ fn serve_all(lane: ClassTable, edit feed: io.Reader, edit bad_readings: Int) {
 // How long the feed has to be silent before the lane counts as empty.
 const quiet_time = 100ms
 
-type FeedResult = line(List<u8>) | ended | not_yet | failed(Text)
-
 // Returns none when the feed ends. While the lane is empty, it runs the attendant's commands.
-fn next_line(edit feed: io.Reader) -> List<u8>? {
-  var heard = tasks.limit_waits(quiet_time, () => read_feed(edit feed))
+fn next_line(edit feed: Feed) -> List<u8>? {
+  var heard = tasks.limit_waits(quiet_time, () => feed.read())
   loop {
     match heard {
       :line(line) => return line
@@ -74,10 +72,10 @@ fn next_line(edit feed: io.Reader) -> List<u8>? {
 }
 
 // Waits until the sensors or the attendant say something.
-fn wait_in_empty_lane(edit feed: io.Reader) -> FeedResult {
+fn wait_in_empty_lane(edit feed: Feed) -> FeedResult {
   if tasks.is_canceled() { fail Stop.interrupted }
   Attendant.show(:waiting)
-  (heard, answer) = tasks.race(() => read_feed(edit feed), () => Attendant.listen())
+  (heard, answer) = tasks.race(() => feed.read(), () => Attendant.listen())
   match answer {
     :typed(typed) => if commands.is_command(typed) { commands.run(typed) }
     :stopped(why) => fail why
@@ -86,17 +84,4 @@ fn wait_in_empty_lane(edit feed: io.Reader) -> FeedResult {
   }
 
   heard
-}
-
-// A read that's interrupted leaves its line in the feed.
-fn read_feed(edit feed: io.Reader) -> FeedResult {
-  line = feed.read_line() catch e {
-    return match e.reason {
-      :busy | :canceled if tasks.is_canceled() => :not_yet
-      :busy => :failed("it got shorter while it was being read")
-      else => :failed("{e}")
-    }
-  }
-
-  :line(line else return :ended)
 }

@@ -1,4 +1,5 @@
 // These tests run the real main on fakes that fail in the middle of a shift.
+import io
 import system { FakeDisk, FakeEnv, FakeLog, FakeStdin, FakeStdout }
 import unix { FakeTerminal }
 import ./fixtures
