@@ -40,10 +40,10 @@
 - A vehicle whose id is in the audit file is shown as already charged, with what it paid.
 - The console keeps no queue of its own. After a restart, a vehicle that was waiting is asked about
   only if the feed gives it again, as a file does and a pipe doesn't.
-- If the keyboard or the feed can't be read, or the feed is a file that's cut short before it has
-  been read, the console stops without charging the waiting vehicle or showing the total. But a
-  terminal that hangs up during a question shows the total and ends the console with SIGHUP, unless
-  it gets the plain questions.
+- If the keyboard or the feed can't be read, the feed is a file that has changed, or it's a pipe
+  that ends in the middle of a line, the console stops without charging the waiting vehicle or
+  showing the total. But a terminal that hangs up during a question shows the total and ends the
+  console with SIGHUP, unless it gets the plain questions.
 - If an audit line can't be written, the console stops without showing the fare as charged.
 - If the audit file is gone, or has lost the line of a vehicle that the console knew was charged,
   the console stops at its next vehicle, charge or total, and writes nothing. It follows any other
