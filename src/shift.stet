@@ -25,6 +25,7 @@ pub fn run(lane: ClassTable, edit feed: Feed) -> Int {
 
   // No vehicle that has been read is passed over.
   claim after sensors.parse returned vehicle { booth.serve(lane, vehicle) called }
+  claim before sensors.parse(_, _) { not booth.serve failed _ }
 
   // Every charge is for the latest reading, and is one of the lane's classes.
   claim before Audit.append(decision) {
