@@ -14,6 +14,22 @@
 - **What if the audit file is moved, or loses a line, during a shift?** Here a running console
   stops, and asks for it to be put back. But the file is the only record, so a console that's
   started without it can't tell, and takes a missing file for a new shift.
+- **Should a repeated id with a different reading be let through?** Here it is. `7 HEAVY 6` after
+  `7 CAR 2` is shown as already charged, and the exit code is 0. So if the sensors start counting
+  again, or yesterday's audit file is used, those vehicles go free. The console could stop instead.
+- **Who keeps the queue when the console stops?** Here nobody does. Readings that it has taken from
+  a pipe are lost without a message, both the waiting vehicle's and those behind it. The sensors
+  could send them again, or the console could list them as not charged.
+- **Should mending the audit file ever be left to a person?** Here it mostly isn't, so that a lane
+  restarts by itself after a crash. But two things look just like a crash: a last fare that was
+  edited to `2` or `4.5` and saved with no line break, and a disk that turns the last several lines
+  to zeros. They're removed and quoted, and those vehicles can be charged again.
+- **Can a feed file be trusted?** Here a last line with no line break is used, since editors save
+  files that way, so a copy that was cut off in an axle count gives too few axles. And a change is
+  only noticed at the end, so a file that's rewritten during a shift can give a garbled reading
+  first. The console could demand the line break, and stop at the first change.
+- **Should the console stop if its output can't be written?** Here it goes on charging the answers
+  that it's given, as when the output goes to a full disk, and reports that as it exits.
 
 ## Rules that must always hold
 1. A class lower than the sensed one is never charged without a reason.
@@ -38,8 +54,8 @@
 - A sensor line that's malformed or has an unknown class is shown as NOT CHARGED, gets no audit
   line, and doesn't stop the lane. Blank lines are ignored.
 - A vehicle whose id is in the audit file is shown as already charged, with what it paid.
-- The console keeps no queue of its own. After a restart, a vehicle that was waiting is asked about
-  only if the feed gives it again, as a file does and a pipe doesn't.
+- After a restart, a vehicle that was waiting is asked about only if the feed gives it again, as a
+  file does and a pipe doesn't.
 - If the keyboard or the feed can't be read, the feed is a file that has changed, or it's a pipe
   that ends in the middle of a line, the console stops without charging the waiting vehicle or
   showing the total. But a terminal that hangs up during a question shows the total and ends the

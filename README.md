@@ -26,20 +26,23 @@ Answers can also be piped in, one to a line, with reasons given by number:
     printf '\nbus\n1\ny\ncartr\ny\n' |
       tmp/main --classes sample/classes.csv --sensors sample/sensors.txt --audit tmp/piped.csv
 
+Piped answers go to the vehicles that are still uncharged, so after a restart give only the rest.
+
 ## The files
 - **`--classes`** is a CSV file with the columns `code,name,max_axles,fare`, lowest class first. An
   empty `max_axles` means any number. A fare has up to two decimal places.
 - **`--sensors`** has a line such as `1041 CAR 2` for each vehicle: an id that's unique in the
   shift, the sensed class and the axle count. The console stops when this ends, so for a live lane
-  use a named pipe that the sensors keep open. A file is read as it was at the start. If it has
-  changed by the end, the console says so, and a restart reads the rest.
+  use a named pipe that the sensors keep open. A file is read only as far as it went at the start.
+  If it turns out to have changed, the console stops and says so, and a restart reads the rest.
 - **`--audit`** is a CSV file with a line for each charged vehicle, and times in UTC:
 
       time,vehicle,axles,sensed,charged,reason,fare
       2027-01-07T10:08:45.701414Z,1042,3,TRUCK,BUS,height_misread,6.00
 
 The exit code is 0 normally, 1 if a sensor line couldn't be used, 2 if the console couldn't start,
-and 3 if the audit file, the sensors or the input failed during the shift.
+3 if the audit file, the sensors or the input failed during the shift, and 101 if the output
+couldn't be written.
 
 ## What's proved
 - Nothing is charged until the attendant has been shown the vehicle and has answered. Enter charges
@@ -63,7 +66,7 @@ and 3 if the audit file, the sensors or the input failed during the shift.
 ## Where the proofs stop
 - At the CSV library: they're about the rows that it reads, and the entry that it's given to write.
 - At the answers that the prompt library, or a line of input, gives, and at the notice that's handed
-  over to be printed. They don't cover the wording on the screen.
+  over to be printed. They don't cover the wording on the screen, or that it gets there.
 - At the disk. They take a sync at its word, and between totals they trust the file's identity, size
   and times to show whether it has changed. They say nothing of a crash.
 - At a restart. The audit file is the only record, so a console that's started on a file that has
@@ -80,7 +83,10 @@ and 3 if the audit file, the sensors or the input failed during the shift.
   moved or loses lines under two consoles is compared with a simple model.
 - That a valid table, reading, audit file or answer is accepted, and that a class that's allowed
   does get charged.
+- That mending removes a last line only if a crash could have left it.
+- That at a terminal, lines that were entered before a vehicle was shown don't answer for it.
 - That a keyboard or a feed that fails during a shift stops the console, and charges nothing more.
+  So does a feed file that has changed by its end, or a pipe that ends in the middle of a line.
 - The command line and its exit codes, splitting the feed into lines, Tab completion, turning keys
   into answers, and the wording on the screen. Whole shifts are compared with a simple model, and
   one is run at a real terminal.
