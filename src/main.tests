@@ -5,6 +5,7 @@ import server/scenarios {
   wait, write_file,
 }
 import ./fixtures
+import ./ledger
 
 const arguments: Str = "--classes classes.csv --sensors feed --audit shift.csv"
 
@@ -80,6 +81,102 @@ test "a bad reading is reported, and the lane carries on" with scenarios {
     )
     expect outcome.exit_code == 1 and outcome.stderr == "booth: 1 reading couldn't be used\n"
     expect audited() == ["2,2,CAR,CAR,,3.00"]
+  })
+}
+
+fn reused_id(line_number: Int, id: Str, reading: Str) -> Text {
+  "NOT CHARGED: sensor line {line_number}: vehicle {id} was already charged with a different reading ({reading})"
+}
+
+test "a different vehicle with a used id is reported, and again after a restart" with scenarios {
+  with_feed("7 CAR 2\n7 HEAVY 6\n8 BUS 2\n", () => {
+    expect run_command(arguments, input: "\n\n") == CommandResult {
+      exit_code: 1,
+      stdout: """
+        {help}
+        Vehicle 7: sensed CAR (Car), 2 axles, fare 3.00
+        Class [CAR]:
+        Charged 3.00: vehicle 7 as CAR
+        {reused_id(2, "7", "CAR, 2 axles")}
+        Vehicle 8: sensed BUS (Bus or coach), 2 axles, fare 6.00
+        Class [BUS]:
+        Charged 6.00: vehicle 8 as BUS
+        Shift total: 9.00 from 2 vehicles
+
+        """,
+      stderr: "booth: 1 reading couldn't be used\n",
+    }
+
+    expect run_command(arguments) == CommandResult {
+      exit_code: 1,
+      stdout: """
+        {help}
+        Vehicle 7 was already charged 3.00 as CAR
+        {reused_id(2, "7", "CAR, 2 axles")}
+        Vehicle 8 was already charged 6.00 as BUS
+        Shift total: 9.00 from 2 vehicles
+
+        """,
+      stderr: "booth: 1 reading couldn't be used\n",
+    }
+
+    expect audited() == ["7,2,CAR,CAR,,3.00", "8,2,BUS,BUS,,6.00"]
+  })
+}
+
+test "a repeat has the class that was sensed, in either case, and not the one that was charged"
+    with scenarios {
+  with_feed("1042 truck 3\n\n1042 BUS 3\n", () => {
+    sensed = each("TRUCK", "Truck")
+    line = "1042,3,{sensed},BUS,height_misread,6.00"
+    write_file("shift.csv", "{ledger.header()}2027-01-06T10:08:45.701414Z,{line}\n")
+    outcome = run_command(arguments)
+    expect outcome.stdout == """
+      {help}
+      Vehicle 1042 was already charged 6.00 as BUS, sensed {sensed}
+      {reused_id(3, "1042", "{sensed}, 3 axles")}
+      Shift total: 6.00 from 1 vehicle
+
+      """
+    expect outcome.exit_code == 1 and audited() == [line]
+  })
+}
+
+test "a repeat has the same axle count" with scenarios {
+  with_feed("5 MOTO 1\n5 MOTO 2\n5 moto 1\n", () => {
+    outcome = run_command(arguments, input: "\n")
+    expect outcome.stdout == """
+      {help}
+      Vehicle 5: sensed MOTO (Motorcycle), 1 axle, fare 1.50
+      Class [MOTO]:
+      Charged 1.50: vehicle 5 as MOTO
+      {reused_id(2, "5", "MOTO, 1 axle")}
+      Vehicle 5 was already charged 1.50 as MOTO
+      Shift total: 1.50 from 1 vehicle
+
+      """
+    expect outcome.exit_code == 1 and audited() == ["5,1,MOTO,MOTO,,1.50"]
+  })
+}
+
+test "a corrected vehicle can be repeated, and an id in another case is another vehicle's"
+    with scenarios {
+  with_feed("a1 CAR 3\na1 CAR 3\nA1 BUS 2\n", () => {
+    expect run_command(arguments, input: "cartr\ny\n\n") == CommandResult {
+      stdout: """
+        {help}
+        Vehicle a1: sensed CAR (Car), 3 axles, fare 3.00
+        Class [CAR]:
+        Charge 4.50 as CARTR (Car with trailer) instead of 3.00 as CAR? [y/n]
+        Charged 4.50: vehicle a1 as CARTR, sensed CAR
+        Vehicle a1 was already charged 4.50 as CARTR, sensed CAR
+        Vehicle A1: sensed BUS (Bus or coach), 2 axles, fare 6.00
+        Class [BUS]:
+        Charged 6.00: vehicle A1 as BUS
+        Shift total: 10.50 from 2 vehicles
+
+        """,
+    }
   })
 }
 
@@ -240,6 +337,22 @@ test "of two consoles that are asking about one vehicle, only the first to answe
     expect slow.wait_for_exit(1s) == 0
     expect slow.stdout()
       .ends_with("Vehicle 1 was already charged 3.00 as CAR\nShift total: 3.00 from 1 vehicle\n")
+  })
+}
+
+test "an id that another console charges during the question is reported if its reading differs"
+    with scenarios {
+  with_feed("7 HEAVY 6\n", () => {
+    slow = start_command(arguments)
+    wait(1s)
+    write_file("other", "7 CAR 2\n")
+    expect run_command(arguments.replace("feed", "other"), input: "\n").exit_code == 0
+    slow.type_text("\n")
+    expect slow.wait_for_exit(1s) == 1
+    expect slow.stdout().ends_with(
+      "Class [HEAVY]:\n{reused_id(1, "7", "CAR, 2 axles")}\nShift total: 3.00 from 1 vehicle\n"
+    )
+    expect audited() == ["7,2,CAR,CAR,,3.00"]
   })
 }
 
