@@ -1,7 +1,7 @@
 // The audit file's lines, and what they add up to.
 import csv
 import ./classes { Code, Fare, Money }
-import ./rules { Decision, Reason }
+import ./rules { Decision, Reason, Vehicle }
 
 // One line of the audit file. The fare comes last, so a line that was cut short can't look whole.
 pub data Entry {
@@ -37,6 +37,11 @@ pub spec fn Entry.records(self, decision: Decision) -> Bool {
     and @charged == decision.charged.code
     and @reason == decision.reason
     and @fare == decision.charged.fare
+}
+
+// Whether this line was written for that very reading, whichever class was charged.
+pub spec fn Entry.has_reading(self, vehicle: Vehicle) -> Bool {
+  @vehicle == vehicle.id and vehicle.sensed.has_code(@sensed) and @axles == vehicle.axles
 }
 
 pub fn header() -> Text { csv.column_names<Entry>().join(",") + "\n" }

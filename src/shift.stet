@@ -20,6 +20,13 @@ pub fn run(lane: ClassTable, edit feed: Feed) -> Int {
     }
   }
 
+  // No vehicle is waved through on another one's audit line.
+  claim before Attendant.show(notice) {
+    if notice is :already_charged(entry) {
+      last sensors.parse returned vehicle and entry.has_reading(vehicle)
+    }
+  }
+
   // Nothing is printed in another way.
   claim never uses Stdout except [Attendant]
 
