@@ -14,9 +14,6 @@
 - **What if the audit file is moved, or loses a line, during a shift?** Here a running console
   stops, and asks for it to be put back. But the file is the only record, so a console that's
   started without it can't tell, and takes a missing file for a new shift.
-- **Should a repeated id with a different reading be let through?** Here it is. `7 HEAVY 6` after
-  `7 CAR 2` is shown as already charged, and the exit code is 0. So if the sensors start counting
-  again, or yesterday's audit file is used, those vehicles go free. The console could stop instead.
 - **Who keeps the queue when the console stops?** Here nobody does. Readings that it has taken from
   a pipe are lost without a message, both the waiting vehicle's and those behind it. The sensors
   could send them again, or the console could list them as not charged.
@@ -39,6 +36,7 @@
    class beside the charged one.
 5. The shift total always equals the sum of the fares in the audit file.
 6. No vehicle is charged twice in a shift, even if the console is restarted.
+7. No vehicle is shown as already charged unless the audit file has that very reading.
 
 ## Other rules
 - Class codes and vehicle ids start with a letter or a digit, and have only those, `-` and `_`. A
@@ -53,7 +51,10 @@
   at a plain question, Ctrl-C ends the console without showing the total.
 - A sensor line that's malformed or has an unknown class is shown as NOT CHARGED, gets no audit
   line, and doesn't stop the lane. Blank lines are ignored.
-- A vehicle whose id is in the audit file is shown as already charged, with what it paid.
+- A reading is a repeat if an audit line has its id, its axle count and, in either case, its class
+  as the sensed one. It's shown as already charged, with what it paid. Any other reading with that
+  id is shown as NOT CHARGED with the line's class and axles, and counts as one that couldn't be
+  used. One that's malformed or has an unknown class is reported as that, whatever its id.
 - After a restart, a vehicle that was waiting is asked about only if the feed gives it again, as a
   file does and a pipe doesn't.
 - If the keyboard or the feed can't be read, the feed is a file that has changed, or it's a pipe
@@ -68,4 +69,5 @@
   error. It has zeros in it, or is just the start of a line. But if it gets as far as the fare, in a
   file that another program has rewritten, it stops the console until someone mends the file. So
   does any other line that can't be read.
-- Two consoles may share an audit file. The first to answer for a vehicle charges it.
+- Two consoles may share an audit file. The first to answer for an id charges it, and the other's
+  reading is then a repeat or NOT CHARGED, as above.

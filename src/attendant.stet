@@ -43,6 +43,7 @@ pub type Notice =
   | waiting
   | arrived(Vehicle)
   | bad_reading(line_number: Int, problem: BadReading)
+  | reused_id(line_number: Int, earlier: Entry)
   | unknown_class(choices: List<Class>)
   | ambiguous_class(choices: List<Class>)
   | too_many_axles(axles: Size, class: Class, max_axles: Size)
@@ -59,6 +60,7 @@ pub Notice is Shown {
       :arrived(Vehicle { id, sensed, axles }) => "Vehicle {id}: sensed {describe(sensed)}, {axles.with_noun("axle", "axles")}, fare {sensed.fare}"
       :bad_reading(line_number, problem) =>
         "NOT CHARGED: sensor line {line_number}: {problem.message}"
+      :reused_id(line_number, Entry { vehicle, sensed, axles, .. }) => "NOT CHARGED: sensor line {line_number}: vehicle {vehicle} was already charged with a different reading ({sensed}, {axles.with_noun("axle", "axles")})"
       :unknown_class(choices) => "No such class. The classes are {codes(choices)}."
       :ambiguous_class(choices) => "More than one class starts that way: {codes(choices)}."
       :too_many_axles(axles, class, max_axles) => "Refused: {class.code} allows at most {max_axles.with_noun("axle", "axles")}, and the sensors measured {axles}."

@@ -3,9 +3,13 @@ import ./attendant { Attendant, Stop }
 import ./audit { Audit }
 import ./classes { Class, ClassTable }
 import ./commands
+import ./ledger { Entry }
 import ./rules { Decision, Reason, Vehicle }
 
-pub fn serve(lane: ClassTable, vehicle: Vehicle) {
+// `reused_id` means that the vehicle wasn't charged, since its id is on another reading's line.
+pub type Outcome = charged | reused_id(Entry)
+
+pub fn serve(lane: ClassTable, vehicle: Vehicle) -> Outcome {
   // The attendant sees the reading before they're asked about it.
   claim before Attendant.ask_class(asked) {
     asked == vehicle and Attendant.show(:arrived(vehicle)) called
@@ -28,10 +32,18 @@ pub fn serve(lane: ClassTable, vehicle: Vehicle) {
   claim before Attendant.ask_class(_) { not is_settled() }
   claim not is_settled() or Audit.append called
 
-  // No vehicle is let through unless the audit file has its line.
+  // No vehicle is let through unless the audit file has its line, and a repeat is never refused.
   claim if succeeds {
-    Audit.find(vehicle.id) returned :charged(_)
-      or Audit.append returned :written(_) | :already_charged(_)
+    match result {
+      :charged => Audit.append returned :written(_)
+        or (any Audit.find(id) returned :charged(entry) {
+          id == vehicle.id and entry.has_reading(vehicle)
+        })
+        or any Audit.append returned :already_charged(entry) { entry.has_reading(vehicle) }
+      :reused_id(entry) => not entry.has_reading(vehicle)
+        and (Audit.find(vehicle.id) returned :charged(entry)
+          or Audit.append returned :already_charged(entry))
+    }
   }
 
   claim after Audit.append returned :written(entry) { Attendant.show(:charged(entry)) called }
@@ -48,7 +60,7 @@ pub fn serve(lane: ClassTable, vehicle: Vehicle) {
 
   match Audit.find(vehicle.id) {
     :not_charged => charge(decide(lane, vehicle))
-    :charged(entry) => Attendant.show(:already_charged(entry))
+    :charged(entry) => accept_repeat(vehicle, entry)
     :failed(problem) => fail Stop.audit_failed(problem)
     :timed_out | :canceled | :malformed => fail Stop.interrupted
   }
@@ -156,11 +168,25 @@ fn confirm(decision: Decision) -> Bool {
   }
 }
 
-fn charge(decision: Decision) {
+fn charge(decision: Decision) -> Outcome {
   match Audit.append(decision) {
-    :written(entry) => Attendant.show(:charged(entry))
-    :already_charged(entry) => Attendant.show(:already_charged(entry))
+    :written(entry) => {
+      Attendant.show(:charged(entry))
+      :charged
+    }
+    :already_charged(entry) => accept_repeat(decision.vehicle, entry)
     :failed(problem) => fail Stop.audit_failed(problem)
     :timed_out | :canceled | :malformed => fail Stop.interrupted
   }
+}
+
+// Lets the vehicle through if `earlier`, the audit line with its id, is for the same reading.
+fn accept_repeat(vehicle: Vehicle, earlier: Entry) -> Outcome {
+  is_repeat = earlier.vehicle == vehicle.id
+    and earlier.sensed.equals_no_case_ascii(vehicle.sensed.code)
+    and earlier.axles == vehicle.axles
+  if not is_repeat { return :reused_id(earlier) }
+
+  Attendant.show(:already_charged(earlier))
+  :charged
 }

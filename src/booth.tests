@@ -27,7 +27,7 @@ fn audited() -> List<Text> { fixtures.without_times(io.read_text("shift.csv")) }
 
 test "Enter, or the sensed code, charges the sensed class with no more questions" {
   will_type([each("", " ", "bus", "B")])
-  serve(lane(), vehicle("7", "BUS", 2))
+  expect serve(lane(), vehicle("7", "BUS", 2)) == :charged
   expect Attendant.shown == [
     "Vehicle 7: sensed BUS (Bus or coach), 2 axles, fare 6.00",
     "Charged 6.00: vehicle 7 as BUS",
@@ -38,7 +38,7 @@ test "Enter, or the sensed code, charges the sensed class with no more questions
 test "a higher class is confirmed, and needs no reason" {
   will_type(["tr"])
   Attendant.confirm.answer_next(:yes)
-  serve(lane(), vehicle("7", "BUS", 2))
+  expect serve(lane(), vehicle("7", "BUS", 2)) == :charged
   expect before Audit.append(made) { Attendant.confirm(made) returned :yes }
   expect audited() == ["7,2,BUS,TRUCK,,9.00"]
 }
@@ -47,7 +47,7 @@ test "each audit line is written before its fare is shown as charged" {
   will_type(["", "car", "heavy"])
   Attendant.ask_reason.answer_next(:chosen(:permit))
   for _ in 0..2 { Attendant.confirm.answer_next(:yes) }
-  for id in ["1", "2", "3"] { serve(lane(), vehicle(id, "BUS", 2)) }
+  for id in ["1", "2", "3"] { expect serve(lane(), vehicle(id, "BUS", 2)) == :charged }
 
   expect before Attendant.show(notice) {
     if notice is :charged(entry) { Audit.append returned :written(entry) } else { true }
@@ -66,7 +66,7 @@ test "a fare isn't shown as charged if its line can't be written" {
 
 test "too many axles refuse a lower class before any reason is asked for" {
   will_type(["car", ""])
-  serve(lane(), vehicle("7", "BUS", 3))
+  expect serve(lane(), vehicle("7", "BUS", 3)) == :charged
   expect Attendant.shown[1] == "Refused: CAR allows at most 2 axles, and the sensors measured 3."
   expect Attendant.ask_reason never called
   expect audited() == ["7,3,BUS,BUS,,6.00"]
@@ -77,7 +77,7 @@ test "a correction with no reason, or that isn't confirmed, is dropped along wit
   Attendant.ask_reason.answer_next(:back)
   Attendant.ask_reason.answer_next(:chosen(:permit))
   Attendant.confirm.answer_next(:no)
-  serve(lane(), vehicle("7", "BUS", 2))
+  expect serve(lane(), vehicle("7", "BUS", 2)) == :charged
   expect Attendant.shown.count(line => line == "Correction dropped. Nothing has been charged.") == 2
   expect audited() == ["7,2,BUS,BUS,,6.00"]
 }
@@ -99,7 +99,7 @@ test "closing the console at any question charges nothing" {
 
 test "a vehicle that has been charged isn't asked about again" {
   will_type([""])
-  for _ in 0..2 { serve(lane(), vehicle("7", "BUS", 2)) }
+  for _ in 0..2 { expect serve(lane(), vehicle("7", "BUS", 2)) == :charged }
   expect Attendant.shown[2..] == ["Vehicle 7 was already charged 6.00 as BUS"]
   expect audited().size == 1
 }

@@ -417,3 +417,40 @@ test "a shift matches a simple model" (visits: Visits) with scenarios {
     expect audited() == lines
   })
 }
+
+// There are few enough of these that they often agree in some parts and differ in others.
+data Reading { is_vehicle_7: Bool, is_bus: Bool, has_3_axles: Bool, is_lower_case: Bool }
+
+type Readings = List<Reading> where it.size <= 8
+
+test "each reading is charged, shown as a repeat or reported, as its id's first reading decides" (
+  readings: Readings,
+) with scenarios {
+  var feed = "", first = Map<Text, Text>(), starts = List<Text>(), exit_code = 0
+  for at, reading in readings {
+    id = if reading.is_vehicle_7 { "7" } else { "8" }
+    code = if reading.is_bus { "BUS" } else { "CAR" }
+    axles = if reading.has_3_axles { 3 } else { 2 }
+    feed += "{id} {if reading.is_lower_case { code.lower_ascii() } else { code }} {axles}\n"
+
+    described = "{code}, {axles} axles"
+    match first.get(id) {
+      none => starts.push("Charged ")
+      some(earlier) if earlier == described => starts.push("Vehicle {id} was already charged ")
+      some(earlier) => {
+        starts.push(reused_id(at + 1, id, earlier))
+        exit_code = 1
+      }
+    }
+
+    _ = first.get_or_insert(id, described)
+  }
+
+  with_feed(feed, () => {
+    outcome = run_command(arguments, input: "\n\n")
+    verdicts = outcome.stdout.lines().filter(line => line.lower_ascii().contains("charged"))
+    expect verdicts.size == starts.size
+    for at, verdict in verdicts { expect verdict.starts_with(starts[at]) }
+    expect outcome.exit_code == exit_code and audited().size == first.size
+  })
+}

@@ -34,6 +34,13 @@ pub fn run(lane: ClassTable, edit feed: Feed) -> Int {
   claim after sensors.parse returned vehicle { booth.serve(lane, vehicle) called }
   claim before sensors.parse(_, _) { not booth.serve failed _ }
 
+  // One that can't be charged for its id is reported, and counted.
+  claim after booth.serve returned :reused_id(entry) {
+    any Attendant.show(notice) returned _ { notice is :reused_id(_, shown) and shown == entry }
+  }
+
+  claim if succeeds and booth.serve returned :reused_id(_) { result > 0 }
+
   // Every charge is for the latest reading, and is one of the lane's classes.
   claim before Audit.append(decision) {
     last sensors.parse returned vehicle
@@ -59,7 +66,10 @@ fn serve_all(lane: ClassTable, edit feed: Feed, edit bad_readings: Int) {
       continue
     }
 
-    booth.serve(lane, vehicle)
+    if booth.serve(lane, vehicle) is :reused_id(earlier) {
+      Attendant.show(:reused_id(line_number, earlier))
+      bad_readings += 1
+    }
   }
 }
 
