@@ -209,6 +209,23 @@ test "the total is shown on request and at the end, and includes earlier runs" w
   })
 }
 
+test "a feed file's vehicles aren't listed as left waiting" with scenarios {
+  with_feed("1 CAR 2\n2 HEAVY 6\n3 BUS 2\n", () => {
+    expect run_command(arguments, input: "\n/quit\n") == CommandResult {
+      stdout: """
+        {help}
+        Vehicle 1: sensed CAR (Car), 2 axles, fare 3.00
+        Class [CAR]:
+        Charged 3.00: vehicle 1 as CAR
+        Vehicle 2: sensed HEAVY (Articulated truck), 6 axles, fare 14.00
+        Class [HEAVY]:
+        Shift total: 3.00 from 1 vehicle
+
+        """,
+    }
+  })
+}
+
 test "an unknown command shows the help, and charges nothing" with scenarios {
   with_feed("1 CAR 2\n", () => {
     expect run_command(arguments, input: "/\n/sum\n").stdout.count(help) == 3
