@@ -14,9 +14,6 @@
 - **What if the audit file is moved, or loses a line, during a shift?** Here a running console
   stops, and asks for it to be put back. But the file is the only record, so a console that's
   started without it can't tell, and takes a missing file for a new shift.
-- **Who keeps the queue when the console stops?** Here nobody does. Readings that it has taken from
-  a pipe are lost without a message, both the waiting vehicle's and those behind it. The sensors
-  could send them again, or the console could list them as not charged.
 - **Should mending the audit file ever be left to a person?** Here it mostly isn't, so that a lane
   restarts by itself after a crash. But two things look just like a crash: a last fare that was
   edited to `2` or `4.5` and saved with no line break, and a disk that turns the last several lines
@@ -37,6 +34,8 @@
 5. The shift total always equals the sum of the fares in the audit file.
 6. No vehicle is charged twice in a shift, even if the console is restarted.
 7. No vehicle is shown as already charged unless the audit file has that very reading.
+8. Every reading taken from a pipe is charged, reported or listed as left waiting, unless a signal
+   ends the console.
 
 ## Other rules
 - Class codes and vehicle ids start with a letter or a digit, and have only those, `-` and `_`. A
@@ -55,6 +54,12 @@
   as the sensed one. It's shown as already charged, with what it paid. Any other reading with that
   id is shown as NOT CHARGED with the line's class and axles, and counts as one that couldn't be
   used. One that's malformed or has an unknown class is reported as that, whatever its id.
+- The LEFT WAITING list comes at `/quit`, at anything that acts as `/quit` and at exit code 3. It
+  has the waiting vehicle first, and then the rest in order, repeats and bad readings included.
+  Blank lines, line breaks and byte order marks are left out, and a control character is shown as
+  U+FFFD. It changes no exit code. A device, such as a serial line, counts as a pipe.
+- If a read of the pipe ends inside a line, the console waits up to 0.1 s for the rest before it
+  asks its next question, and again before it stops. So the next console starts at a whole line.
 - After a restart, a vehicle that was waiting is asked about only if the feed gives it again, as a
   file does and a pipe doesn't.
 - If the keyboard or the feed can't be read, the feed is a file that has changed, or it's a pipe

@@ -3,6 +3,7 @@ import printf
 import ./audit { Summary }
 import ./classes { Class }
 import ./ledger { Entry }
+import ./pipe { Leftover }
 import ./rules { Decision, Reason, Vehicle }
 import ./sensors { BadReading }
 
@@ -50,6 +51,7 @@ pub type Notice =
   | not_corrected
   | charged(Entry)
   | already_charged(Entry)
+  | left_waiting(Leftover)
   | total(Summary)
   | help
 
@@ -68,6 +70,8 @@ pub Notice is Shown {
       :charged(entry) => "Charged {entry.fare}: vehicle {entry.vehicle} as {charged_class(entry)}"
       :already_charged(entry) =>
         "Vehicle {entry.vehicle} was already charged {entry.fare} as {charged_class(entry)}"
+      :left_waiting(Leftover { line, is_cut_short }) =>
+        "LEFT WAITING: {as_written(line)}{if is_cut_short { " (cut short)" } else { "" }}"
       :total(Summary { vehicles, total }) =>
         "Shift total: {total} from {vehicles.with_noun("vehicle", "vehicles")}"
       :help => "Press Enter to confirm, or type a class code. Commands: /total, /quit"
@@ -81,6 +85,11 @@ pub fn confirmation_question(decision: Decision) -> Text {
 }
 
 fn describe(class: Class) -> Text { "{class.code} ({printf.replace_control_chars(class.name)})" }
+
+// A last CR is part of the line break.
+fn as_written(line: [u8]) -> Text {
+  printf.replace_control_chars(line.utf8_lossy().trim_suffix("\r"))
+}
 
 fn codes(choices: [Class]) -> Text { choices.map(class => "{class.code}").join(", ") }
 

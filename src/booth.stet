@@ -48,12 +48,15 @@ pub fn serve(lane: ClassTable, vehicle: Vehicle) -> Outcome {
 
   claim after Audit.append returned :written(entry) { Attendant.show(:charged(entry)) called }
 
-  // A fare is shown as charged only after its audit line has been written.
+  // A fare is shown as charged only after its audit line has been written, and a total only as
+  // the audit file gave it.
   claim before Attendant.show(notice) {
     match notice {
       :charged(entry) => Audit.append returned :written(entry)
-      :already_charged(entry) => Audit.find(vehicle.id) returned :charged(entry)
-        or Audit.append returned :already_charged(entry)
+      :already_charged(entry) => entry.has_reading(vehicle)
+        and (Audit.find(vehicle.id) returned :charged(entry)
+          or Audit.append returned :already_charged(entry))
+      :total(summary) => last Audit.summarize returned :summary(summary)
       else => true
     }
   }

@@ -2,9 +2,12 @@
 import io
 import system { Stat }
 import tasks
+import ./pipe { Leftover, Pipe }
+
+pub type Feed = file(FeedFile) | pipe(Pipe)
 
 // A reader stops at the size that its file had, so `opened` is kept to tell if that was all.
-pub type Feed { path: Path, opened: Stat?, reader: io.Reader }
+pub type FeedFile { path: Path, opened: Stat?, reader: io.Reader }
 
 pub type FeedResult = line(List<u8>) | ended | not_yet | failed(Text)
 
@@ -12,13 +15,18 @@ const byte_order_mark: Str = "\u{feff}"
 
 pub fn Feed.open(take path: Path) -> Feed {
   opened = io.stat(path)
-  reader = io.reader(path)
-  Feed { path, opened, reader }
+  file = io.open(path)
+  if file.stat().kind is not :file { return :pipe(Pipe.new(file)) }
+  :file(FeedFile { path, opened, reader: file.into_reader() })
 }
 
-// A read that's interrupted leaves its line in the feed.
+// Finishes with the last line, and gives the next. A read that's interrupted leaves its line in the
+// feed.
 pub fn Feed.read(edit self) -> FeedResult {
-  @read_line() catch e {
+  match edit self {
+    :file(file) => file.read()
+    :pipe(source) => read_pipe(edit source)
+  } catch e {
     match e.reason {
       :busy | :canceled if tasks.is_canceled() => :not_yet
       :busy => :failed("it got shorter while it was being read")
@@ -27,22 +35,35 @@ pub fn Feed.read(edit self) -> FeedResult {
   }
 }
 
-fn Feed.read_line(edit self) -> FeedResult {
+// Returns the readings that would be lost if the console stopped now. A restart reads a file again.
+pub fn Feed.left_waiting(edit self) -> List<Leftover> {
+  match edit self {
+    :file(_) => []
+    :pipe(source) => source.leftovers()
+      .map(left => Leftover { ..left, line: without_mark(left.line) })
+      .filter(left => not left.line.trim().is_empty())
+  }
+}
+
+fn read_pipe(edit source: Pipe) -> FeedResult {
+  if source.next_line() is some(line) { return :line(without_mark(line)) }
+
+  // The start of a reading can look like a whole one with fewer axles.
+  if source.unended.is_empty() { :ended } else { :failed("they stopped in the middle of a line") }
+}
+
+fn FeedFile.read(edit self) -> FeedResult {
   start = @reader.position()
   line = @reader.read_until('\n')
   has_line_break = line is some(bytes) and @reader.position() > start + bytes.size
 
-  // The start of a reading can look like a whole one with fewer axles. But an editor may save a
-  // file with no last line break, so that's accepted as long as the file hasn't changed.
-  if not has_line_break {
-    is_file = @reader.size() is not none
-    if is_file and io.stat(@path) != @opened {
-      return :failed("the file has changed. Restart to read the rest")
-    }
-
-    if not is_file and line is not none { return :failed("they stopped in the middle of a line") }
+  // An editor may save a file with no last line break, so that's accepted as long as the file
+  // hasn't changed.
+  if not has_line_break and io.stat(@path) != @opened {
+    return :failed("the file has changed. Restart to read the rest")
   }
 
-  reading = line else return :ended
-  :line(copy reading.strip_prefix(byte_order_mark) else reading)
+  :line(without_mark(line else return :ended))
 }
+
+fn without_mark(line: [u8]) -> List<u8> { copy line.strip_prefix(byte_order_mark) else line }

@@ -1,10 +1,15 @@
-// These tests run the real main, with the sensors on a fake named pipe.
+// These tests have the sensors on a fake named pipe.
 import io
 import system { FakeDisk, FakeEnv, FakeLog, FakeStdin, FakeStdout, OpenFile }
 import unix { FakeTerminal }
+import ./attendant { Attendant }
+import ./audit { Audit, AuditFile }
+import ./feed { Feed, FeedResult }
 import ./fixtures
 import ./main as program
 import ./sensors { BadReading }
+import ./shift
+import ./terminal_console { TerminalConsole }
 
 with Fs, Disk, FileInfo, FileControl = FakeDisk.new(),
   Env = FakeEnv {
@@ -20,8 +25,8 @@ type ReadSize = Int where 1 <= it <= 40
 // What a read finds once it has had all that the sensors wrote.
 type Afterward = silence | end | error
 
-// Makes "lane" a pipe, which gives at most `read_size` bytes to each read.
-type FakePipe { unread: List<u8>, read_size: ReadSize, afterward: Afterward }
+// Makes "lane" a pipe, which gives at most `read_size` bytes to each read, after `delay`.
+type FakePipe { unread: List<u8>, read_size: ReadSize, afterward: Afterward, delay: Duration = 0s }
 
 fn is_lane(file: OpenFile) -> Bool {
   Disk.stat_file(file) is :ok(stat)
@@ -47,6 +52,7 @@ FakePipe is Disk {
     edit into: [u8],
   ) -> Disk.read_at_yielding {
     if not is_lane(file) { return Disk.read_at_yielding(file, at, edit into) }
+    if @delay > 0s and tasks.sleep(@delay) is not :woke { return :timed_out }
     if @unread.is_empty() {
       return match @afterward {
         :silence => :timed_out
@@ -89,6 +95,36 @@ FakePipe is Disk {
     real_path
 }
 
+// Returns the lines that a feed gives for a pipe with these bytes, and how it ends.
+fn through_pipe(contents: [u8]) -> (List<List<u8>>, FeedResult) {
+  io.save("lane", "")
+  with Disk = FakePipe { unread: contents, read_size: 40, afterward: :end } {
+    var feed = Feed.open("lane"), lines = List<List<u8>>()
+    loop {
+      heard = feed.read()
+      :line(line) = heard else return (lines, heard)
+      lines.push(line)
+    }
+  }
+}
+
+const half_line = FeedResult.failed("they stopped in the middle of a line")
+
+test "sensors that die in the middle of an axle count don't give a reading" {
+  expect through_pipe("1 CAR 2\n2 HEAVY 1") == ([copy "1 CAR 2".bytes], half_line)
+}
+
+test "a pipe gives just the lines that were ended, and says if there was more" (
+  readings: List<(u8, u8)>,
+  cut: u16,
+) {
+  written = readings.map(((id, axles)) => "{id} CAR {axles}\n").join("")
+  received = written.first_bytes(Int(cut) % (written.size + 1))
+  (lines, ending) = through_pipe(received)
+  expect lines == written.lines()[..received.count("\n")].map(line => copy line.bytes)
+  expect ending == if received.is_empty() or received.ends_with("\n") { :ended } else { half_line }
+}
+
 // `verdicts` are the lines that were shown, other than the help and the questions.
 data Run { exit_code: u8, verdicts: List<Text>, unread: List<u8> }
 
@@ -103,6 +139,45 @@ fn run_on(take pipe: FakePipe, answers: Str) -> Run {
       .map(line => copy line)
     Run { exit_code, verdicts, unread: Disk.unread }
   }
+}
+
+test "a line is listed as it was written, but for its line break and control characters" {
+  unread = concat(["1 CAR 2\r\n\r\n  2  bus 2 \n\u{feff}\n3\u{1b}[2J\r", [u8(0xff)], "\n4 HEA"])
+  expect run_on(FakePipe { unread, read_size: 40, afterward: each(Afterward.all) }, "").verdicts
+    == [
+      "LEFT WAITING: 1 CAR 2",
+      "LEFT WAITING:   2  bus 2 ",
+      "LEFT WAITING: 3\u{fffd}[2J\u{fffd}\u{fffd}",
+      "LEFT WAITING: 4 HEA (cut short)",
+      "Shift total: 0.00 from 0 vehicles",
+    ]
+}
+
+// Enters /quit at the very moment that a vehicle arrives in the empty lane.
+type LeavingAttendant {}
+
+LeavingAttendant is Attendant {
+  fn listen(self) -> Attendant.listen {
+    _ = tasks.sleep(forever)
+    :typed("/quit")
+  }
+
+  forward drop_typed_lines, ask_class, ask_reason, confirm, show
+}
+
+test "a line that arrives together with /quit is listed"
+    with Stdin = FakeStdin.new(""),
+      Audit = AuditFile.open("shift.csv"),
+      Attendant = TerminalConsole.new(fixtures.lane()) {
+  io.save("lane", "")
+  slow = FakePipe { unread: "1 CAR 2\n".bytes, read_size: 40, afterward: :silence, delay: 1s }
+  with Disk = take slow, Attendant = LeavingAttendant {} {
+    var feed = Feed.open("lane")
+    expect shift.run(fixtures.lane(), edit feed) == 0
+  }
+
+  expect Stdout.out.utf8_lossy().lines()[1..]
+    == ["Waiting for a vehicle.", "LEFT WAITING: 1 CAR 2", "Shift total: 0.00 from 0 vehicles"]
 }
 
 type Line = car | malformed | blank

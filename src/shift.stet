@@ -41,6 +41,23 @@ pub fn run(lane: ClassTable, edit feed: Feed) -> Int {
 
   claim if succeeds and booth.serve returned :reused_id(_) { result > 0 }
 
+  // So is a line that isn't a reading.
+  claim after sensors.parse failed problem {
+    any Attendant.show(notice) returned _ { notice is :bad_reading(_, shown) and shown == problem }
+  }
+
+  // The feed forgets a line at its next read, so by then that line has been dealt with.
+  claim never uses Feed.read except [next_line]
+  claim before next_line(_) {
+    not booth.serve failed _ and after next_line returned some(line) {
+      line.trim().is_empty() or sensors.parse(lane, line) called
+    }
+  }
+
+  // Unless the feed has ended, what it still holds is listed, and nothing more is taken.
+  claim last next_line returned none or list_left_waiting called
+  claim before next_line(_) { not list_left_waiting called and not next_line failed _ }
+
   // Every charge is for the latest reading, and is one of the lane's classes.
   claim before Audit.append(decision) {
     last sensors.parse returned vehicle
@@ -50,7 +67,11 @@ pub fn run(lane: ClassTable, edit feed: Feed) -> Int {
 
   var bad_readings = 0
   Attendant.show(:help)
-  serve_all(lane, edit feed, edit bad_readings) catch :closed {}
+  serve_all(lane, edit feed, edit bad_readings) catch why {
+    list_left_waiting(edit feed)
+    if why is not :closed { fail why }
+  }
+
   commands.show_total()
   bad_readings
 }
@@ -73,11 +94,28 @@ fn serve_all(lane: ClassTable, edit feed: Feed, edit bad_readings: Int) {
   }
 }
 
+fn list_left_waiting(edit feed: Feed) {
+  claim last Feed.left_waiting returned leftovers
+    and every left in leftovers { Attendant.show(:left_waiting(left)) called }
+
+  for left in feed.left_waiting() { Attendant.show(:left_waiting(left)) }
+}
+
 // How long the feed has to be silent before the lane counts as empty.
 const quiet_time = 100ms
 
 // Returns none when the feed ends. While the lane is empty, it runs the attendant's commands.
 fn next_line(edit feed: Feed) -> List<u8>? {
+  // It skips no line.
+  claim before Feed.read(_) { not Feed.read returned :line(_) }
+  claim if succeeds {
+    if result is some(line) {
+      Feed.read returned :line(line)
+    } else {
+      Feed.read returned :ended and not Feed.read returned :line(_)
+    }
+  }
+
   var heard = tasks.limit_waits(quiet_time, () => feed.read())
   loop {
     match heard {

@@ -59,3 +59,4 @@ hang_up("keyboard", "dumb", b"2 BUS 2\n", "Class [BUS]", NO_ANSWER, 3)
 hang_up("keyboard", "xterm", b"", "Waiting for a vehicle.", NO_ANSWER, 3)
 hang_up("keyboard", "xterm", b"2 BUS 2\n", "Class [BUS]", "Shift total: 3.00", -signal.SIGHUP)
 hang_up("sensors", "xterm", b"2 BUS 1", "Waiting for a vehicle.", NO_SENSORS, 3)
+hang_up("keyboard", "dumb", b"2 BUS 2\n", "Class [BUS]", "LEFT WAITING: 2 BUS 2", 3)
