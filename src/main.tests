@@ -289,12 +289,27 @@ test "a feed that's added to during the shift isn't taken to have ended" with sc
     write_file("feed", "1 CAR 2\n2 HEAVY 10\n")
     console.type_text("\ncar\n1\ny\n/quit\n")
     expect console.wait_for_exit(1s) == 3
-    expect console.stderr()
-      == "booth: can't read the sensors: the file has changed. Restart to read the rest\n"
+    expect console.stderr() == changed
     expect audited() == ["1,2,CAR,CAR,,3.00"]
 
     expect totals(run_command(arguments, input: "\n")) == ["17.00 from 2 vehicles"]
     expect audited() == ["1,2,CAR,CAR,,3.00", "2,10,HEAVY,HEAVY,,14.00"]
+  })
+}
+
+const changed: Str =
+  "booth: can't read the sensors: the file has changed. Restart to read the rest\n"
+
+test "a feed that's rewritten during the shift gives no vehicle that it didn't have"
+    with scenarios {
+  with_feed(List.filled_by(400, at => "{1001 + at} HEAVY 6\n").join(""), () => {
+    console = start_command(arguments)
+    wait(1s)
+    write_file("feed", List.filled_by(500, at => "{5001 + at} CAR 2\n").join(""))
+    console.type_text("\n".repeat(900))
+    expect console.wait_for_exit(1m) == 3
+    expect console.stderr() == changed
+    for at, line in audited() { expect line == "{1001 + at},6,HEAVY,HEAVY,,14.00" }
   })
 }
 
