@@ -268,6 +268,11 @@ test "moving the audit file stops the console, and the shift continues once it's
   })
 }
 
+const got_shorter: Str = "booth: can't read the sensors: it got shorter while it was being read\n"
+
+const changed: Str =
+  "booth: can't read the sensors: the file has changed. Restart to read the rest\n"
+
 test "a feed that's cut short during the shift stops the console" with scenarios {
   // The second vehicle is too far into the feed for its first read.
   with_feed("1 CAR 2\n{"\n".repeat(10_000)}2 BUS 2\n", () => {
@@ -276,8 +281,7 @@ test "a feed that's cut short during the shift stops the console" with scenarios
     write_file("feed", "")
     console.type_text("\n\n")
     expect console.wait_for_exit(1s) == 3
-    expect console.stderr()
-      == "booth: can't read the sensors: it got shorter while it was being read\n"
+    expect console.stderr() == got_shorter
     expect audited() == ["1,2,CAR,CAR,,3.00"]
   })
 }
@@ -296,9 +300,6 @@ test "a feed that's added to during the shift isn't taken to have ended" with sc
     expect audited() == ["1,2,CAR,CAR,,3.00", "2,10,HEAVY,HEAVY,,14.00"]
   })
 }
-
-const changed: Str =
-  "booth: can't read the sensors: the file has changed. Restart to read the rest\n"
 
 test "a feed that's rewritten during the shift gives no vehicle that it didn't have"
     with scenarios {
@@ -337,6 +338,41 @@ test "wherever the sensors had got to in a feed file, each vehicle is charged as
 
     expect run_command(arguments, input: answers).exit_code == 0
     expect audited() == lines
+  })
+}
+
+type Arrivals = List<(u8, u8)> where 1 <= it.size <= 4
+
+test "however a feed file is rewritten, the console asks only about the lines that it began with" (
+  before: Arrivals,
+  after: Arrivals,
+  read_early: u8,
+) with scenarios {
+  var old_lines = ""
+  var questions = ["Vehicle first: sensed CAR (Car), 2 axles"].map(line => copy line)
+  for at, (id, axles) in before {
+    old_lines += "{at}{id} BUS {axles}\n"
+    questions.push(
+      "Vehicle {at}{id}: sensed BUS (Bus or coach), {Int(axles).with_noun("axle", "axles")}"
+    )
+  }
+
+  // The blank lines put the end of a first read of 4 KB anywhere among the old lines.
+  start = "first CAR 2\n".pad_end(4096 - Int(read_early) % old_lines.size, '\n')
+  new_lines = after.map(((id, axles)) => "{id} BUS {axles}\n").join("")
+  with_feed(start + old_lines, () => {
+    console = start_command(arguments)
+    wait(1s)
+    write_file("feed", start + new_lines)
+    console.type_text("\n".repeat(9))
+    expect console.wait_for_exit(1s) == 3
+    expect console.stderr() == changed
+      or (new_lines.size < old_lines.size and console.stderr() == got_shorter)
+
+    output = console.stdout()
+    asked = output.lines().filter(line => line.starts_with("Vehicle "))
+    expect 1 <= asked.size <= questions.size and not output.contains("NOT CHARGED")
+    for at, question in asked { expect question.starts_with(questions[at]) }
   })
 }
 
