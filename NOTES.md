@@ -18,10 +18,6 @@
   restarts by itself after a crash. But two things look just like a crash: a last fare that was
   edited to `2` or `4.5` and saved with no line break, and a disk that turns the last several lines
   to zeros. They're removed and quoted, and those vehicles can be charged again.
-- **Can a feed file be trusted?** Here a last line with no line break is used, since editors save
-  files that way, so a copy that was cut off in an axle count gives too few axles. And a change is
-  only noticed at the end, so a file that's rewritten during a shift can give a garbled reading
-  first. The console could demand the line break, and stop at the first change.
 - **Should the console stop if its output can't be written?** Here it goes on charging the answers
   that it's given, as when the output goes to a full disk, and reports that as it exits.
 
@@ -36,6 +32,7 @@
 7. No vehicle is shown as already charged unless the audit file has that very reading.
 8. Every reading taken from a pipe is charged, reported or listed as left waiting, unless a signal
    ends the console.
+9. The console never asks about a reading that the sensors didn't write.
 
 ## Other rules
 - Class codes and vehicle ids start with a letter or a digit, and have only those, `-` and `_`. A
@@ -66,6 +63,9 @@
   that ends in the middle of a line, the console stops without charging the waiting vehicle or
   showing the total. But a terminal that hangs up during a question shows the total and ends the
   console with SIGHUP, unless it gets the plain questions.
+- Only the lines that a feed file had at the start are asked about. If it's rewritten, the console
+  stops at the first line that it finds to differ, or else at the end. One that can't be read at the
+  start gives exit code 2. Its last line is believed without a line break, if it hasn't changed.
 - If an audit line can't be written, the console stops without showing the fare as charged.
 - If the audit file is gone, or has lost the line of a vehicle that the console knew was charged,
   the console stops at its next vehicle, charge or total, and writes nothing. It follows any other

@@ -6,10 +6,14 @@ import ./pipe { Leftover, Pipe }
 
 pub type Feed = file(FeedFile) | pipe(Pipe)
 
-// A reader stops at the size that its file had, so `opened` is kept to tell if that was all.
-pub type FeedFile { path: Path, opened: Stat?, reader: io.Reader }
+// A reader doesn't notice if its file is rewritten, so each line is compared with `original`, which
+// is what the file held at the start. It also stops at the size that its file had, so `opened` is
+// kept to tell if that was all.
+pub type FeedFile { path: Path, opened: Stat?, original: List<u8>, reader: io.Reader }
 
 pub type FeedResult = line(List<u8>) | ended | not_yet | failed(Text)
+
+const changed = FeedResult.failed("the file has changed. Restart to read the rest")
 
 const byte_order_mark: Str = "\u{feff}"
 
@@ -17,7 +21,8 @@ pub fn Feed.open(take path: Path) -> Feed {
   opened = io.stat(path)
   file = io.open(path)
   if file.stat().kind is not :file { return :pipe(Pipe.new(file)) }
-  :file(FeedFile { path, opened, reader: file.into_reader() })
+  original = file.read_all()
+  :file(FeedFile { path, opened, original, reader: file.into_reader() })
 }
 
 // Finishes with the last line, and gives the next. A read that's interrupted leaves its line in the
@@ -47,23 +52,22 @@ pub fn Feed.left_waiting(edit self) -> List<Leftover> {
 
 fn read_pipe(edit source: Pipe) -> FeedResult {
   if source.next_line() is some(line) { return :line(without_mark(line)) }
-
-  // The start of a reading can look like a whole one with fewer axles.
   if source.unended.is_empty() { :ended } else { :failed("they stopped in the middle of a line") }
 }
 
 fn FeedFile.read(edit self) -> FeedResult {
   start = @reader.position()
-  line = @reader.read_until('\n')
-  has_line_break = line is some(bytes) and @reader.position() > start + bytes.size
+  line = @reader.read_until('\n') else return if @has_changed() { changed } else { :ended }
+  has_line_break = @reader.position() > start + line.size
+  as_read = concat([line, if has_line_break { "\n" } else { "" }])
+  if @original.slice(start, @reader.position()) != as_read[..] { return changed }
 
-  // An editor may save a file with no last line break, so that's accepted as long as the file
-  // hasn't changed.
-  if not has_line_break and io.stat(@path) != @opened {
-    return :failed("the file has changed. Restart to read the rest")
-  }
-
-  :line(without_mark(line else return :ended))
+  // The start of a reading can look like a whole one with fewer axles. But an editor may save a
+  // file with no last line break, so that's accepted as long as the file hasn't changed.
+  if not has_line_break and @has_changed() { return changed }
+  :line(without_mark(line))
 }
+
+fn FeedFile.has_changed(self) -> Bool { io.stat(@path) != @opened }
 
 fn without_mark(line: [u8]) -> List<u8> { copy line.strip_prefix(byte_order_mark) else line }
