@@ -15,3 +15,8 @@ test "$(grep -c 'already charged' out)" = 50000
 test "$(grep -c '^Charged' out)" = 500
 test "$(tail -n 1 out)" = 'Shift total: 314837.50 from 50,500 vehicles'
 test "$(awk -F, 'NR > 1 { sub(/\./, "", $7); cents += $7 } END { print cents }' shift.csv)" = 31483750
+
+# The same readings through a pipe are all repeats, wherever a read happens to end.
+cat feed | "$PROGRAM" --classes classes.csv --sensors /dev/fd/3 --audit shift.csv 3<&0 < /dev/null > out
+test "$(grep -c '^Vehicle .* was already charged' out)" = 50500
+test "$(tail -n 1 out)" = 'Shift total: 314837.50 from 50,500 vehicles'
