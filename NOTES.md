@@ -1,25 +1,11 @@
 # Notes
 
 ## Open questions about the spec
-- **What makes a class lower?** The spec doesn't say. Here a class is lower than the sensed one if
-  it comes earlier in the lane's class table, or if its fare is smaller. So a table that's out of
-  order can't let a cheaper fare through without a reason.
-- **How do the sensors reach the console?** Here they write a line for each vehicle, with its id,
-  the class that they guessed and the axle count. An id has to be unique within a shift, since it's
-  how a restarted console knows who has been charged.
-- **Is a refused or abandoned override a "decision"?** Here it isn't. The audit file has one line
-  for each vehicle, for the decision that was charged.
-- **Does the axle limit apply to anything but a downward override?** Here it doesn't. The sensed
-  class, or a higher one, can be charged even if the vehicle has more axles than it allows.
-- **What if the audit file is moved, or loses a line, during a shift?** Here a running console
-  stops, and asks for it to be put back. But the file is the only record, so a console that's
-  started without it can't tell, and takes a missing file for a new shift.
-- **Should mending the audit file ever be left to a person?** Here it mostly isn't, so that a lane
-  restarts by itself after a crash. But two things look just like a crash: a last fare that was
-  edited to `2` or `4.5` and saved with no line break, and a disk that turns the last several lines
-  to zeros. They're removed and quoted, and those vehicles can be charged again.
-- **Should the console stop if its output can't be written?** Here it goes on charging the answers
-  that it's given, as when the output goes to a full disk, and reports that as it exits.
+- **What if the sensors pause in the middle of a line while the console is restarted?** The first
+  console lists the start of the line as cut short, but the next can't tell that what it gets is
+  only the rest. If the pause is inside the id, as in `10` and then `42 CAR 2`, it asks about
+  vehicle 42, against rule 9. Sensors that write each line at once never cause this. Otherwise the
+  console would have to wait for the line however long it takes, or keep its start in a file.
 
 ## Rules that must always hold
 1. A class lower than the sensed one is never charged without a reason.
@@ -35,6 +21,13 @@
 9. The console never asks about a reading that the sensors didn't write.
 
 ## Other rules
+- A class is lower than the sensed one if it comes earlier in the lane's class table, or if its fare
+  is smaller.
+- The axle limit applies only to a downward override. The sensed class, or a higher one, can be
+  charged even if the vehicle has more axles than it allows.
+- The sensors write a line for each vehicle, and its id has to be unique within the shift.
+- The audit file has one line for each vehicle, for the decision that was charged. A refused or
+  abandoned override gets none.
 - Class codes and vehicle ids start with a letter or a digit, and have only those, `-` and `_`. A
   class code can be in either case, but ids that differ in case are different vehicles.
 - A whole code wins over a longer one that starts with it, so `car` is CAR and not CARTR.
@@ -56,7 +49,7 @@
   Blank lines, line breaks and byte order marks are left out, and a control character is shown as
   U+FFFD. It changes no exit code. A device, such as a serial line, counts as a pipe.
 - If a read of the pipe ends inside a line, the console waits up to 0.1 s for the rest before it
-  asks its next question, and again before it stops. So the next console starts at a whole line.
+  asks its next question, and again before it stops, so that the next console gets whole lines.
 - After a restart, a vehicle that was waiting is asked about only if the feed gives it again, as a
   file does and a pipe doesn't.
 - If the keyboard or the feed can't be read, the feed is a file that has changed, or it's a pipe
@@ -69,10 +62,11 @@
 - If an audit line can't be written, the console stops without showing the fare as charged.
 - If the audit file is gone, or has lost the line of a vehicle that the console knew was charged,
   the console stops at its next vehicle, charge or total, and writes nothing. It follows any other
-  edit, such as a changed fare.
+  edit, such as a changed fare. A console that's started without the file begins a new shift.
 - A last audit line that a crash could have left unfinished is removed, and quoted on standard
   error. It has zeros in it, or is just the start of a line. But if it gets as far as the fare, in a
   file that another program has rewritten, it stops the console until someone mends the file. So
-  does any other line that can't be read.
+  does any other line that can't be read. Other damage that looks like a crash is removed too.
+- If the output can't be written, the console goes on charging, and reports that as it exits.
 - Two consoles may share an audit file. The first to answer for an id charges it, and the other's
   reading is then a repeat or NOT CHARGED, as above.

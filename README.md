@@ -21,6 +21,16 @@ class allows. Every correction ends with a y/n question. To continue a shift, ru
 again: vehicles that are in the audit file aren't charged again. A new shift takes a new audit file.
 If the file is moved during a shift, the console stops. Put it back before you restart.
 
+A reading with the id, the class and the axles of one that has been charged is a repeat, and is
+shown as already charged. Any other reading with that id is shown as NOT CHARGED, and the lane
+carries on.
+
+When the console stops, it lists the lines that it has taken from a pipe and not finished with,
+since a restarted console won't get them. Later lines stay in the pipe, if the sensors keep it open.
+
+    LEFT WAITING: 2 HEAVY 6
+    LEFT WAITING: 3 BU (cut short)
+
 Answers can also be piped in, one to a line, with reasons given by number:
 
     printf '\nbus\n1\ny\ncartr\ny\n' |
@@ -33,8 +43,9 @@ Piped answers go to the vehicles that are still uncharged, so after a restart gi
   empty `max_axles` means any number. A fare has up to two decimal places.
 - **`--sensors`** has a line such as `1041 CAR 2` for each vehicle: an id that's unique in the
   shift, the sensed class and the axle count. The console stops when this ends, so for a live lane
-  use a named pipe that the sensors keep open. A file is read only as far as it went at the start.
-  If it turns out to have changed, the console stops and says so, and a restart reads the rest.
+  use a named pipe that the sensors keep open, and have them write each line at once. Of a file,
+  only the lines that it had at the start are used. If it turns out to have changed, the console
+  stops and says so, and a restart reads it again.
 - **`--audit`** is a CSV file with a line for each charged vehicle, and times in UTC:
 
       time,vehicle,axles,sensed,charged,reason,fare
@@ -43,6 +54,19 @@ Piped answers go to the vehicles that are still uncharged, so after a restart gi
 The exit code is 0 normally, 1 if a sensor line couldn't be used, 2 if the console couldn't start,
 3 if the audit file, the sensors or the input failed during the shift, and 101 if the output
 couldn't be written.
+
+## Limits
+- A console that's started without its audit file takes it for a new shift.
+- A new vehicle with the same id, class and axles as a charged one is taken for a repeat.
+- Damage to the audit file's end that looks like a crash is removed and quoted, so those vehicles
+  can be charged again. That includes a last fare that was edited to `2` and saved with no line
+  break.
+- A feed file's last line is believed without a line break, even if it was cut off in an axle count.
+- Charging goes on when the output can't be written.
+- A console that's ended by a signal can't give the LEFT WAITING list. Ctrl-C is a signal in an
+  empty lane, or at a plain question.
+- If the sensors finish a line that was listed as cut short, the next console takes the rest of it
+  for a whole line.
 
 ## What's proved
 - Nothing is charged until the attendant has been shown the vehicle and has answered. Enter charges
@@ -53,8 +77,13 @@ couldn't be written.
   fares and the maximums are those of the table's rows, and the axles are those in the sensor line.
 - A correction is charged only after a yes to that correction. Neither the yes nor the reason can be
   left over from an earlier attempt. The end of the input is never taken for an Enter or a yes.
-- The console doesn't move on from a reading that it has accepted until that vehicle has been
-  written to the audit file or found there.
+- A vehicle is shown as already charged only if the audit entry that was found has its id, its
+  sensed class and its axles. It's refused for its id only if that entry has a different reading.
+- The console doesn't move on from a line that the feed has given it until that very reading has
+  been written to the audit file or found there, or the line has been shown as NOT CHARGED, or is
+  blank.
+- If the shift stops before the feed ends, each line that the feed says is left waiting is listed.
+  That it keeps the right lines is only tested.
 - A fare is shown as charged only after its audit entry has been written and synced. That entry has
   the vehicle's id, its axles, the sensed and charged classes, the reason and the charged fare.
 - Each shift total is the sum of the fares in the rows that were just read from the audit file,
@@ -75,6 +104,8 @@ couldn't be written.
 ## What's checked as it runs
 - Before each vehicle, charge and total, that the audit file is still there, and if it has changed,
   that it still has every vehicle that the console knew was charged. If not, the console stops.
+- That each line read from a feed file is the one that the file had there at the start. If not, the
+  console stops.
 - That codes and ids are well formed, that no fare is negative, and that the total doesn't overflow.
 
 ## What's only tested
@@ -85,6 +116,9 @@ couldn't be written.
   does get charged.
 - That mending removes a last line only if a crash could have left it.
 - That at a terminal, lines that were entered before a vehicle was shown don't answer for it.
+- That every line taken from a pipe is charged, reported or listed, in order, and that the pipe is
+  left at the start of a line, even after a kill.
+- That a feed file that's rewritten gives no reading that it didn't have at the start.
 - That a keyboard or a feed that fails during a shift stops the console, and charges nothing more.
   So does a feed file that has changed by its end, or a pipe that ends in the middle of a line.
 - The command line and its exit codes, splitting the feed into lines, Tab completion, turning keys
