@@ -79,9 +79,8 @@ couldn't be written.
   left over from an earlier attempt. The end of the input is never taken for an Enter or a yes.
 - A vehicle is shown as already charged only if the audit entry that was found has its id, its
   sensed class and its axles. It's refused for its id only if that entry has a different reading.
-- The console doesn't move on from a line that the feed has given it until that very reading has
-  been written to the audit file or found there, or the line has been shown as NOT CHARGED, or is
-  blank.
+- Unless a line that the feed gives is blank or is shown as NOT CHARGED, the console doesn't move on
+  from it until that very reading has been written to the audit file or found there.
 - If the shift stops before the feed ends, each line that the feed says is left waiting is listed.
   That it keeps the right lines is only tested.
 - A fare is shown as charged only after its audit entry has been written and synced. That entry has
