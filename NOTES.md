@@ -1,11 +1,10 @@
 # Notes
 
 ## Open questions about the spec
-- **What if the sensors pause in the middle of a line while the console is restarted?** The first
-  console lists the start of the line as cut short, but the next can't tell that what it gets is
-  only the rest. If the pause is inside the id, as in `10` and then `42 CAR 2`, it asks about
-  vehicle 42, against rule 9. Sensors that write each line at once never cause this. Otherwise the
-  console would have to wait for the line however long it takes, or keep its start in a file.
+- **Should a fix to the same class collect a fare that has changed in the table?** A vehicle that
+  paid 2.50 as CAR is "unchanged" if CAR is chosen again, even if CAR now costs 3.00. So rule 10 is
+  about the fare when the vehicle's latest line was written. Fixing it to another class and back
+  does collect the difference.
 
 ## Rules that must always hold
 1. A class lower than the sensed one is never charged without a reason.
@@ -15,10 +14,16 @@
    class beside the charged one.
 5. The shift total always equals the sum of the fares in the audit file.
 6. No vehicle is charged twice in a shift, even if the console is restarted.
-7. No vehicle is shown as already charged unless the audit file has that very reading.
-8. Every reading taken from a pipe is charged, reported or listed as left waiting, unless a signal
-   ends the console.
-9. The console never asks about a reading that the sensors didn't write.
+7. No vehicle is shown as already charged or waived unless the audit file has that very reading.
+8. Every reading taken from a pipe is charged, waived, reported or listed as left waiting, unless a
+   signal ends the console.
+9. The console never asks about a reading that the sensors didn't write, unless they pause in the
+   middle of a line across a restart, which is a limit in README.md.
+10. A vehicle's lines add up to the fare of its latest class, or to 0.00 if it's waived. Nobody pays
+    twice or gets back more than they paid.
+11. No fix ends in a class that a first charge would refuse, or lacks the reason that one would
+    need. Every waiver has a reason.
+12. A change or waiver is confirmed, then written, then shown. Earlier lines are never altered.
 
 ## Other rules
 - A class is lower than the sensed one if it comes earlier in the lane's class table, or if its fare
@@ -26,24 +31,32 @@
 - The axle limit applies only to a downward override. The sensed class, or a higher one, can be
   charged even if the vehicle has more axles than it allows.
 - The sensors write a line for each vehicle, and its id has to be unique within the shift.
-- The audit file has one line for each vehicle, for the decision that was charged. A refused or
-  abandoned override gets none.
+- The audit file has a line for each charge, change and waiver. A refused or abandoned one gets none.
 - Class codes and vehicle ids start with a letter or a digit, and have only those, `-` and `_`. A
   class code can be in either case, but ids that differ in case are different vehicles.
 - A whole code wins over a longer one that starts with it, so `car` is CAR and not CARTR.
-- Typing the sensed class's own code is the same as pressing Enter.
+- Typing the sensed class's own code is the same as pressing Enter, except in a fix. There it's a
+  change like any other, and is confirmed.
+- In a fix, Enter, the class that the vehicle has, or `/waive` if it's waived, leaves it unchanged.
+- `/fix` is refused for a vehicle that isn't in the audit file, or whose sensed class isn't in the
+  lane's table. It shows the help during a fix, or with more than one id. `/waive` shows the help in
+  an empty lane, or with anything after it.
+- Vehicles that arrive during a fix wait. After a fix or a refused `/fix`, the vehicle that was
+  being asked about is treated as if it had just come, so by then it may be a repeat.
 - The y/n question has no default. Answering no, or Esc at the reasons menu, goes back to the class
-  prompt and forgets the reason.
+  prompt that it came from, and forgets the reason.
 - At a terminal, a line that was entered before a vehicle was shown is dropped, so it can't answer
-  for that vehicle. A half-typed line is kept. One with `TERM=dumb` gets the plain questions.
+  for that vehicle. That goes for one that's reopened or shown again, too. A half-typed line is
+  kept. One with `TERM=dumb` gets the plain questions.
 - Ctrl-C or Ctrl-D at a question, or the end of piped answers, acts as `/quit`. In an empty lane or
   at a plain question, Ctrl-C ends the console without showing the total.
 - A sensor line that's malformed or has an unknown class is shown as NOT CHARGED, gets no audit
   line, and doesn't stop the lane. Blank lines are ignored.
-- A reading is a repeat if an audit line has its id, its axle count and, in either case, its class
-  as the sensed one. It's shown as already charged, with what it paid. Any other reading with that
-  id is shown as NOT CHARGED with the line's class and axles, and counts as one that couldn't be
-  used. One that's malformed or has an unknown class is reported as that, whatever its id.
+- A reading is a repeat if the latest audit line with its id has its axle count and, in either case,
+  its class as the sensed one. It's shown as already charged, with the sum of its lines and its
+  latest class, or as already waived. Any other reading with that id, even a waived one's, is shown
+  as NOT CHARGED with the line's class and axles, and counts as one that couldn't be used. One
+  that's malformed or has an unknown class is reported as that, whatever its id.
 - The LEFT WAITING list comes at `/quit`, at anything that acts as `/quit` and at exit code 3. It
   has the waiting vehicle first, and then the rest in order, repeats and bad readings included.
   Blank lines, line breaks and byte order marks are left out, and a control character is shown as
@@ -59,14 +72,20 @@
 - Only the lines that a feed file had at the start are asked about. If it's rewritten, the console
   stops at the first line that it finds to differ, or else at the end. One that can't be read at the
   start gives exit code 2. Its last line is believed without a line break, if it hasn't changed.
-- If an audit line can't be written, the console stops without showing the fare as charged.
-- If the audit file is gone, or has lost the line of a vehicle that the console knew was charged,
-  the console stops at its next vehicle, charge or total, and writes nothing. It follows any other
-  edit, such as a changed fare. A console that's started without the file begins a new shift.
+- If an audit line can't be written, the console stops without showing the charge, change or waiver.
+- If the audit file is gone, or has fewer lines for a vehicle than the console knew of, the console
+  stops at its next vehicle, charge, fix or total, and writes nothing. It follows any other edit
+  that isn't damage, such as a changed fare. A console that's started without the file begins a new
+  shift.
+- An audit file is damaged if all of a vehicle's lines add up to less than 0.00. So is one with a
+  line that has no class and no waiver's reason, or that has both.
 - A last audit line that a crash could have left unfinished is removed, and quoted on standard
   error. It has zeros in it, or is just the start of a line. But if it gets as far as the fare, in a
   file that another program has rewritten, it stops the console until someone mends the file. So
   does any other line that can't be read. Other damage that looks like a crash is removed too.
 - If the output can't be written, the console goes on charging, and reports that as it exits.
 - Two consoles may share an audit file. The first to answer for an id charges it, and the other's
-  reading is then a repeat or NOT CHARGED, as above.
+  reading is then a repeat or NOT CHARGED, as above. The same goes for a waiver.
+- If a vehicle gets another line during a fix, the fix writes nothing and says that it was changed
+  at another console. So it does if the change was undone again, if the fix would have left the
+  vehicle unchanged, or if someone edited the vehicle's reading, class or fare in the file.
