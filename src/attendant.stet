@@ -1,8 +1,8 @@
 // What the attendant is asked and shown.
 import printf
 import ./audit { Summary }
-import ./classes { Class }
-import ./ledger { Entry }
+import ./classes { Class, Code }
+import ./ledger { Entry, Standing }
 import ./pipe { Leftover }
 import ./rules { Decision, Reason, Vehicle }
 import ./sensors { BadReading }
@@ -44,13 +44,13 @@ pub type Notice =
   | waiting
   | arrived(Vehicle)
   | bad_reading(line_number: Int, problem: BadReading)
-  | reused_id(line_number: Int, earlier: Entry)
+  | reused_id(line_number: Int, earlier: Standing)
   | unknown_class(choices: List<Class>)
   | ambiguous_class(choices: List<Class>)
   | too_many_axles(axles: Size, class: Class, max_axles: Size)
   | not_corrected
   | charged(Entry)
-  | already_charged(Entry)
+  | already_charged(Standing)
   | left_waiting(Leftover)
   | total(Summary)
   | help
@@ -62,14 +62,15 @@ pub Notice is Shown {
       :arrived(Vehicle { id, sensed, axles }) => "Vehicle {id}: sensed {describe(sensed)}, {axles.with_noun("axle", "axles")}, fare {sensed.fare}"
       :bad_reading(line_number, problem) =>
         "NOT CHARGED: sensor line {line_number}: {problem.message}"
-      :reused_id(line_number, Entry { vehicle, sensed, axles, .. }) => "NOT CHARGED: sensor line {line_number}: vehicle {vehicle} was already charged with a different reading ({sensed}, {axles.with_noun("axle", "axles")})"
+      :reused_id(line_number, Standing { vehicle, sensed, axles, .. }) => "NOT CHARGED: sensor line {line_number}: vehicle {vehicle} was already charged with a different reading ({sensed}, {axles.with_noun("axle", "axles")})"
       :unknown_class(choices) => "No such class. The classes are {codes(choices)}."
       :ambiguous_class(choices) => "More than one class starts that way: {codes(choices)}."
       :too_many_axles(axles, class, max_axles) => "Refused: {class.code} allows at most {max_axles.with_noun("axle", "axles")}, and the sensors measured {axles}."
       :not_corrected => "Correction dropped. Nothing has been charged."
-      :charged(entry) => "Charged {entry.fare}: vehicle {entry.vehicle} as {charged_class(entry)}"
-      :already_charged(entry) =>
-        "Vehicle {entry.vehicle} was already charged {entry.fare} as {charged_class(entry)}"
+      :charged(Entry { vehicle, sensed, charged, fare, .. }) =>
+        "Charged {fare}: vehicle {vehicle} as {charged_class(charged, sensed)}"
+      :already_charged(Standing { vehicle, sensed, charged, paid, .. }) =>
+        "Vehicle {vehicle} was already charged {paid} as {charged_class(charged, sensed)}"
       :left_waiting(Leftover { line, is_cut_short }) =>
         "LEFT WAITING: {as_written(line)}{if is_cut_short { " (cut short)" } else { "" }}"
       :total(Summary { vehicles, total }) =>
@@ -93,10 +94,6 @@ fn as_written(line: [u8]) -> Text {
 
 fn codes(choices: [Class]) -> Text { choices.map(class => "{class.code}").join(", ") }
 
-fn charged_class(entry: Entry) -> Text {
-  if entry.charged == entry.sensed {
-    entry.charged
-  } else {
-    "{entry.charged}, sensed {entry.sensed}"
-  }
+fn charged_class(charged: Code, sensed: Code) -> Text {
+  if charged == sensed { charged } else { "{charged}, sensed {sensed}" }
 }

@@ -1,7 +1,7 @@
 // The shift's audit file, which is the only record of what has been charged.
 import io
 import ./classes { Code, Money }
-import ./ledger { Entry, Ledger }
+import ./ledger { Entry, Ledger, Standing }
 import ./rules { Decision }
 
 pub data Summary { vehicles: Size, total: Money }
@@ -9,9 +9,9 @@ pub data Summary { vehicles: Size, total: Money }
 pub port Audit {
   // `written` means that the line is on the disk. A vehicle that has a line doesn't get another.
   append(decision: Decision) keeps within forever
-    -> written(Entry) | already_charged(Entry) | failed(Text)
+    -> written(Entry) | already_charged(Standing) | failed(Text)
 
-  find(vehicle: Str) within forever -> charged(Entry) | not_charged | failed(Text)
+  find(vehicle: Str) within forever -> charged(Standing) | not_charged | failed(Text)
   summarize() within forever -> summary(Summary) | failed(Text)
 }
 
@@ -19,13 +19,17 @@ pub port Audit {
 // `bookmark` shows that it hasn't changed, and otherwise says which lines must still be there. A
 // turn that fails leaves no bookmark.
 pub type AuditFile { path: Path, known: Ledger, bookmark: io.Bookmark? }
-  // Whatever happens to the file, a vehicle that was written or read there is never forgotten.
+  // Whatever happens to the file, a line that was written or read there is never forgotten.
   claim every method { @path == old @path and @known.covers(old @known) }
   claim every method {
     every load(_, _) returned loaded { @known.covers(loaded) }
   }
 
-pub type AuditError = gone | line_lost(vehicle: Code) | last_line_in_doubt
+pub type AuditError =
+  | gone
+  | line_lost(vehicle: Code)
+  | paid_less_than_nothing(vehicle: Code)
+  | last_line_in_doubt
 
 pub AuditError is Shown {
   fn text(self) -> Text {
@@ -33,6 +37,7 @@ pub AuditError is Shown {
       :gone => "it has been moved or removed. Put it back before you restart"
       :line_lost(vehicle) =>
         "it has lost vehicle {vehicle}'s line. Put that back before you restart"
+      :paid_less_than_nothing(vehicle) => "vehicle {vehicle}'s lines add up to less than nothing"
       :last_line_in_doubt =>
         "its last line may be cut short. Check the fare there, and end it with a line break"
     }
@@ -59,8 +64,8 @@ pub AuditFile is Audit {
       entry.records(decision) and store(entry: entry) returned _ and @known.entries.has(entry)
     }
 
-    claim if result is :already_charged(entry) {
-      entry.vehicle == decision.vehicle.id and @known.entries.has(entry)
+    claim if result is :already_charged(standing) {
+      standing.vehicle == decision.vehicle.id and standing.sums_up(@known.entries)
     }
 
     // At most one line is added. It's this decision's, and goes in the audit file, and its vehicle
@@ -80,11 +85,14 @@ pub AuditFile is Audit {
   }
 
   fn find(edit self, vehicle: Str) -> Audit.find {
-    claim if result is :charged(entry) { entry.vehicle == vehicle and @known.entries.has(entry) }
+    claim if result is :charged(standing) {
+      standing.vehicle == vehicle and standing.sums_up(@known.entries)
+    }
+
     claim if result is :not_charged { not @known.has_charged(vehicle) }
 
     @refresh() catch e { return :failed("{e}") }
-    if @known.find(vehicle) is some(entry) { :charged(entry) } else { :not_charged }
+    if @known.find(vehicle) is some(standing) { :charged(standing) } else { :not_charged }
   }
 
   fn summarize(edit self) -> Audit.summarize {
@@ -95,12 +103,12 @@ pub AuditFile is Audit {
         and file.name == @path.display()
         and ledger.rows_of(ledger.mended(found)) is some(rows)
         and summary.total == rows.sum(row => row.fare)
-        and summary.vehicles == rows.size
+        and summary.vehicles == Set.of(rows.map(row => row.vehicle)).size
     }
 
     @bookmark = none  // A bookmark can miss an edit that keeps the size, so read the file itself.
     @refresh() catch e { return :failed("{e}") }
-    :summary(Summary { vehicles: @known.entries.size, total: @known.total })
+    :summary(Summary { vehicles: @known.by_vehicle.size, total: @known.total })
   }
 }
 
@@ -109,7 +117,7 @@ fn AuditFile.write(edit self, decision: Decision) -> Audit.append {
   if @known.find(decision.vehicle.id) is some(earlier) { return :already_charged(earlier) }
 
   entry = Entry.of(decision, Clock.now())
-  _ = @known.total_with(entry)  // A fare that the total can't hold isn't written.
+  _ = @known.sums_with(entry)  // A fare that the total can't hold isn't written.
   store(edit log, entry)
   @known.add(entry)
   @bookmark = log.into_bookmark()
@@ -159,8 +167,13 @@ fn load(edit log: io.Appender, earlier: Ledger) -> Ledger {
   ending = ledger.missing_ending(kept)
   loaded = Ledger.parse(ledger.mended(contents))
   if loaded.is_in_doubt(kept, unfinished) { fail AuditError.last_line_in_doubt }
-  if earlier.entries.first_where(entry => loaded.find(entry.vehicle) is none) is some(lost) {
-    fail AuditError.line_lost(lost.vehicle)
+  for vehicle, known in earlier.by_vehicle {
+    is_kept = loaded.by_vehicle.get(vehicle) is some(now) and now.lines >= known.lines
+    if not is_kept { fail AuditError.line_lost(known.vehicle) }
+  }
+
+  for _, standing in loaded.by_vehicle {
+    if standing.paid < 0 { fail AuditError.paid_less_than_nothing(standing.vehicle) }
   }
 
   if not unfinished.is_empty() {

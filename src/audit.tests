@@ -16,6 +16,15 @@ fn charge(id: classes.Code, code: Str) -> Entry {
   entry
 }
 
+const first_car = Standing {
+  vehicle: "1",
+  axles: 2,
+  sensed: "CAR",
+  charged: "CAR",
+  paid: 3,
+  lines: 1,
+}
+
 test "a new file has just the header" with Audit = AuditFile.open(path) {
   expect io.read_text(path) == ledger.header()
   expect Audit.summarize() == :summary(Summary { vehicles: 0, total: 0 })
@@ -32,8 +41,8 @@ test "a vehicle that another console charged isn't charged again"
     with Audit = AuditFile.open(path) {
   expect Audit.find("1") == :not_charged
   entry = with Audit = AuditFile.open(path) { charge("1", "CAR") }
-  expect Audit.append(confirmed("1", "BUS")) == :already_charged(entry)
-  expect Audit.find("1") == :charged(entry)
+  expect Audit.append(confirmed("1", "BUS")) == :already_charged(first_car)
+  expect Audit.find("1") == :charged(first_car)
   expect io.read_text(path) == ledger.header() + entry.line()
 }
 
@@ -54,13 +63,13 @@ fn expect_refused(error: AuditError) {
 
 test "a file that's moved away isn't started again, and can be put back"
     with Audit = AuditFile.open(path) {
-  entry = charge("1", "CAR")
+  _ = charge("1", "CAR")
   io.rename(path, "moved.csv")
   expect_refused(:gone)
   expect not io.exists(path)
 
   io.rename("moved.csv", path)
-  expect Audit.find("1") == :charged(entry)
+  expect Audit.find("1") == :charged(first_car)
 }
 
 test "a file that's moved away is missed even if this console has charged nobody"
@@ -177,6 +186,7 @@ test "however the file is meddled with, no console charges twice, and each total
 
 const first: Str = "2027-01-07T09:00:00.000Z,1,2,CAR,CAR,,3.00\n"
 const second: Str = "2027-01-07T09:01:00.000Z,2,5,HEAVY,HEAVY,,14.00\n"
+const refund: Str = "2027-01-07T09:02:00.000Z,1,2,CAR,MOTO,permit,-1.50\n"
 
 // Returns what the file holds once it has been opened.
 fn reopened(contents: [u8]) -> Text {
@@ -187,7 +197,8 @@ fn reopened(contents: [u8]) -> Text {
 
 test "a line that was cut short is removed" {
   whole = ledger.header() + first
-  torn = second.first_bytes(each(0..second.size - 1))
+  line = each(second, refund)
+  torn = line.first_bytes(each(0..line.size - 1))
   expect reopened(concat([whole, torn, List.filled(each(0, 5), u8(0))])) == whole
 }
 
@@ -198,7 +209,7 @@ test "a last line with zeros in it is removed" {
 }
 
 test "a line that lacks only its line break is kept" {
-  whole = ledger.header() + first + second
+  whole = ledger.header() + first + each(second, refund)
   expect reopened(whole.trim_end()) == whole
 }
 
@@ -213,6 +224,24 @@ test "a file that's damaged or isn't an audit file is left alone" {
     each("a note", "a note\nand more", "{ledger.header()}oops\n", "{ledger.header()}\0\n{first}")
   expect reopened(contents) fails _
   expect io.read_text(path) == contents
+}
+
+test "a file in which a vehicle has paid less than nothing is damaged, whatever its total" {
+  contents = ledger.header()
+    + second
+    + each(first.replace("3.00", "-3.00"), first + refund.replace("1.50", "3.01"))
+  expect reopened(contents) fails AuditError.paid_less_than_nothing("1")
+  expect io.read_text(path) == contents
+}
+
+test "a file that has lost either a charge's line or a change's is refused, and left alone" {
+  io.save(path, ledger.header() + first + refund)
+  with Audit = AuditFile.open(path) {
+    contents = ledger.header() + each(first, refund, first + second, first + refund.first_bytes(49))
+    io.save(path, contents)
+    expect_refused(:line_lost("1"))
+    expect io.read_text(path) == contents
+  }
 }
 
 test "a last line that a person or a spreadsheet saved without a line break isn't removed" {

@@ -3,11 +3,11 @@ import ./attendant { Attendant, Stop }
 import ./audit { Audit }
 import ./classes { Class, ClassTable }
 import ./commands
-import ./ledger { Entry }
+import ./ledger { Standing }
 import ./rules { Decision, Reason, Vehicle }
 
 // `reused_id` means that the vehicle wasn't charged, since its id is on another reading's line.
-pub type Outcome = charged | reused_id(Entry)
+pub type Outcome = charged | reused_id(Standing)
 
 pub fn serve(lane: ClassTable, vehicle: Vehicle) -> Outcome {
   // The attendant sees the reading before they're asked about it.
@@ -36,13 +36,13 @@ pub fn serve(lane: ClassTable, vehicle: Vehicle) -> Outcome {
   claim if succeeds {
     match result {
       :charged => Audit.append returned :written(_)
-        or (any Audit.find(id) returned :charged(entry) {
-          id == vehicle.id and entry.has_reading(vehicle)
+        or (any Audit.find(id) returned :charged(earlier) {
+          id == vehicle.id and earlier.has_reading(vehicle)
         })
-        or any Audit.append returned :already_charged(entry) { entry.has_reading(vehicle) }
-      :reused_id(entry) => not entry.has_reading(vehicle)
-        and (Audit.find(vehicle.id) returned :charged(entry)
-          or Audit.append returned :already_charged(entry))
+        or any Audit.append returned :already_charged(earlier) { earlier.has_reading(vehicle) }
+      :reused_id(earlier) => not earlier.has_reading(vehicle)
+        and (Audit.find(vehicle.id) returned :charged(earlier)
+          or Audit.append returned :already_charged(earlier))
     }
   }
 
@@ -53,9 +53,9 @@ pub fn serve(lane: ClassTable, vehicle: Vehicle) -> Outcome {
   claim before Attendant.show(notice) {
     match notice {
       :charged(entry) => Audit.append returned :written(entry)
-      :already_charged(entry) => entry.has_reading(vehicle)
-        and (Audit.find(vehicle.id) returned :charged(entry)
-          or Audit.append returned :already_charged(entry))
+      :already_charged(earlier) => earlier.has_reading(vehicle)
+        and (Audit.find(vehicle.id) returned :charged(earlier)
+          or Audit.append returned :already_charged(earlier))
       :total(summary) => last Audit.summarize returned :summary(summary)
       else => true
     }
@@ -63,7 +63,7 @@ pub fn serve(lane: ClassTable, vehicle: Vehicle) -> Outcome {
 
   match Audit.find(vehicle.id) {
     :not_charged => charge(decide(lane, vehicle))
-    :charged(entry) => accept_repeat(vehicle, entry)
+    :charged(earlier) => accept_repeat(vehicle, earlier)
     :failed(problem) => fail Stop.audit_failed(problem)
     :timed_out | :canceled | :malformed => fail Stop.interrupted
   }
@@ -177,14 +177,14 @@ fn charge(decision: Decision) -> Outcome {
       Attendant.show(:charged(entry))
       :charged
     }
-    :already_charged(entry) => accept_repeat(decision.vehicle, entry)
+    :already_charged(earlier) => accept_repeat(decision.vehicle, earlier)
     :failed(problem) => fail Stop.audit_failed(problem)
     :timed_out | :canceled | :malformed => fail Stop.interrupted
   }
 }
 
-// Lets the vehicle through if `earlier`, the audit line with its id, is for the same reading.
-fn accept_repeat(vehicle: Vehicle, earlier: Entry) -> Outcome {
+// Lets the vehicle through if the audit lines with its id are for the same reading.
+fn accept_repeat(vehicle: Vehicle, earlier: Standing) -> Outcome {
   is_repeat = earlier.vehicle == vehicle.id
     and earlier.sensed.equals_no_case_ascii(vehicle.sensed.code)
     and earlier.axles == vehicle.axles

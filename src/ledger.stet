@@ -1,9 +1,10 @@
 // The audit file's lines, and what they add up to.
 import csv
-import ./classes { Code, Fare, Money }
+import ./classes { Code, Money }
 import ./rules { Decision, Reason, Vehicle }
 
-// One line of the audit file. The fare comes last, so a line that was cut short can't look whole.
+// One line of the audit file. Its fare is the money that moved, which is negative if it was given
+// back. That comes last, so a line that was cut short can't look whole.
 pub data Entry {
   time: Moment,
   vehicle: Code,
@@ -11,7 +12,7 @@ pub data Entry {
   sensed: Code,
   charged: Code,
   reason: Reason?,
-  fare: Fare,
+  fare: Money,
 }
 
 pub Entry is csv.Csv { is_saved = true }
@@ -39,11 +40,6 @@ pub spec fn Entry.records(self, decision: Decision) -> Bool {
     and @fare == decision.charged.fare
 }
 
-// Whether this line was written for that very reading, whichever class was charged.
-pub spec fn Entry.has_reading(self, vehicle: Vehicle) -> Bool {
-  @vehicle == vehicle.id and vehicle.sensed.has_code(@sensed) and @axles == vehicle.axles
-}
-
 pub fn header() -> Text { csv.column_names<Entry>().join(",") + "\n" }
 
 pub fn Entry.line(self) -> Text {
@@ -53,23 +49,59 @@ pub fn Entry.line(self) -> Text {
   writer.take_text()
 }
 
+// What a vehicle's lines come to. The reading and the class are those of the latest one.
+pub data Standing {
+  vehicle: Code,
+  axles: Size,
+  sensed: Code,
+  charged: Code,
+  paid: Money,
+  lines: Size,
+}
+
+// Whether the lines were written for that very reading, whichever class was charged.
+pub spec fn Standing.has_reading(self, vehicle: Vehicle) -> Bool {
+  @vehicle == vehicle.id and vehicle.sensed.has_code(@sensed) and @axles == vehicle.axles
+}
+
+pub spec fn Standing.sums_up(self, entries: [Entry]) -> Bool {
+  @paid == paid_by(@vehicle, entries)
+    and @lines == lines_of(@vehicle, entries)
+    and entries.filter(entry => entry.vehicle == @vehicle).last() is some(latest)
+    and @axles == latest.axles
+    and @sensed == latest.sensed
+    and @charged == latest.charged
+}
+
+pub spec fn paid_by(vehicle: Str, entries: [Entry]) -> Money {
+  entries.sum(entry => if entry.vehicle == vehicle { entry.fare } else { 0 })
+}
+
+pub spec fn lines_of(vehicle: Str, entries: [Entry]) -> Int {
+  entries.count(entry => entry.vehicle == vehicle)
+}
+
 // A shift's entries, in the order of the file.
 pub type Ledger {
   pub readonly entries: List<Entry> = [],
   pub readonly total: Money = 0,
-  by_vehicle: Map<Text, Entry> = Map(),
+  pub readonly by_vehicle: Map<Text, Standing> = Map(),
 }
   claim @total == @entries.sum(entry => entry.fare)
   claim every entry in @entries { @by_vehicle.has(entry.vehicle) }
-  claim every vehicle, entry in @by_vehicle { entry.vehicle == vehicle and @entries.has(entry) }
+  claim every vehicle, standing in @by_vehicle {
+    standing.vehicle == vehicle and standing.sums_up(@entries)
+  }
 
 pub spec fn Ledger.has_charged(self, vehicle: Str) -> Bool {
   any entry in @entries { entry.vehicle == vehicle }
 }
 
-// Whether every vehicle that `earlier` has is here too.
+// Whether every vehicle that `earlier` has is here too, with at least as many lines.
 pub spec fn Ledger.covers(self, earlier: Ledger) -> Bool {
-  every entry in earlier.entries { @has_charged(entry.vehicle) }
+  every vehicle, standing in earlier.by_vehicle {
+    @by_vehicle.get(vehicle) is some(now) and now.lines >= standing.lines
+  }
 }
 
 pub table LedgerError | message: Str {
@@ -117,20 +149,28 @@ pub fn Ledger.parse(contents: [u8]) -> Ledger {
 pub fn Ledger.add(edit self, entry: Entry) {
   claim @entries == if succeeds { old @entries + [entry] } else { old @entries }
 
-  @total = @total_with(entry)
+  (total, standing) = @sums_with(entry)
+  @total = total
   @entries.push(entry)
-  @by_vehicle[entry.vehicle] = entry
+  @by_vehicle[entry.vehicle] = standing
 }
 
-// Returns what the total would be with this entry too.
-pub fn Ledger.total_with(self, entry: Entry) -> Money {
-  @total.checked_add(entry.fare) else fail LedgerError.total_too_large
+// Returns what the total and the entry's vehicle would come to with this entry too.
+pub fn Ledger.sums_with(self, entry: Entry) -> (Money, Standing) {
+  Entry { vehicle, axles, sensed, charged, fare, .. } = entry
+  var standing = Standing { vehicle, axles, sensed, charged, paid: fare, lines: 1 }
+  if @by_vehicle.get(vehicle) is some(earlier) {
+    standing.paid = earlier.paid.checked_add(fare) else fail LedgerError.total_too_large
+    standing.lines = earlier.lines + 1
+  }
+
+  (@total.checked_add(fare) else fail LedgerError.total_too_large, standing)
 }
 
-// Returns the vehicle's entry, if it has been charged.
-pub fn Ledger.find(self, vehicle: Str) -> Entry? {
+// Returns none if the vehicle has no line.
+pub fn Ledger.find(self, vehicle: Str) -> Standing? {
   claim (result is not none) == @has_charged(vehicle)
-  claim if result is some(entry) { entry.vehicle == vehicle and @entries.has(entry) }
+  claim if result is some(standing) { standing.vehicle == vehicle and standing.sums_up(@entries) }
 
   @by_vehicle.get(vehicle)
 }
@@ -217,7 +257,7 @@ fn starts_time(cell: [u8]) -> Bool {
 }
 
 fn starts_fare(cell: [u8]) -> Bool {
-  (whole, cents) = cell.cut('.')
+  (whole, cents) = (cell.strip_prefix("-") else cell).cut('.')
   places = cents else []
   is_digits(whole) and is_digits(places) and places.size < Money.places
 }

@@ -180,6 +180,32 @@ test "a corrected vehicle can be repeated, and an id in another case is another 
   })
 }
 
+// Starts the audit file with these lines, which are given without their times.
+fn write_audit(lines: [Str]) {
+  timed = lines.map(line => "2027-01-06T10:08:45.701414Z,{line}\n")
+  write_file("shift.csv", "time,vehicle,axles,sensed,charged,reason,fare\n{timed.join("")}")
+}
+
+test "a repeat shows the sum of its lines and its latest class, and is counted once"
+    with scenarios {
+  with_feed("7 TRUCK 2\n7 CAR 2\n", () => {
+    write_audit(["7,2,TRUCK,TRUCK,,9.00", "7,2,TRUCK,CAR,permit,-6.00"])
+    expect run_command(arguments) == CommandResult {
+      exit_code: 1,
+      stdout: """
+        {help}
+        Vehicle 7 was already charged 3.00 as CAR, sensed TRUCK
+        {reused_id(2, "7", "TRUCK, 2 axles")}
+        Shift total: 3.00 from 1 vehicle
+
+        """,
+      stderr: "booth: 1 reading couldn't be used\n",
+    }
+
+    expect audited().size == 2
+  })
+}
+
 fn refusal(message: Str) -> CommandResult {
   CommandResult { exit_code: 2, stderr: "booth: {message}\n" }
 }

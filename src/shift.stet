@@ -22,8 +22,8 @@ pub fn run(lane: ClassTable, edit feed: Feed) -> Int {
 
   // No vehicle is waved through on another one's audit line.
   claim before Attendant.show(notice) {
-    if notice is :already_charged(entry) {
-      last sensors.parse returned vehicle and entry.has_reading(vehicle)
+    if notice is :already_charged(earlier) {
+      last sensors.parse returned vehicle and earlier.has_reading(vehicle)
     }
   }
 
@@ -35,8 +35,8 @@ pub fn run(lane: ClassTable, edit feed: Feed) -> Int {
   claim before sensors.parse(_, _) { not booth.serve failed _ }
 
   // One that can't be charged for its id is reported, and counted.
-  claim after booth.serve returned :reused_id(entry) {
-    any Attendant.show(notice) returned _ { notice is :reused_id(_, shown) and shown == entry }
+  claim after booth.serve returned :reused_id(earlier) {
+    any Attendant.show(notice) returned _ { notice is :reused_id(_, shown) and shown == earlier }
   }
 
   claim if succeeds and booth.serve returned :reused_id(_) { result > 0 }
