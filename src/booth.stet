@@ -1,10 +1,10 @@
 // The dialogue that takes one vehicle from its reading to its charge.
 import ./attendant { Attendant, Stop }
 import ./audit { Audit }
-import ./classes { Class, ClassTable }
-import ./commands
+import ./classes { ClassTable }
 import ./ledger { Standing }
-import ./rules { Decision, Reason, Vehicle }
+import ./questions
+import ./rules { Decision, Vehicle }
 
 // `reused_id` means that the vehicle wasn't charged, since its id is on another reading's line.
 pub type Outcome = charged | reused_id(Standing)
@@ -100,74 +100,11 @@ spec fn is_settled() -> Bool {
 
 // Asks until the attendant has settled on a class that may be charged.
 fn decide(lane: ClassTable, vehicle: Vehicle) -> Decision {
-  announce(vehicle)
+  questions.announce(:arrived(vehicle))
   loop {
-    class = ask_class(lane, vehicle) else continue
-    reason: Reason? = match rules.judge(vehicle, class) {
-      :allowed => none
-      :needs_reason => ask_reason() else {
-        Attendant.show(:not_corrected)
-        continue
-      }
-      :too_many_axles(max_axles) => {
-        Attendant.show(:too_many_axles(vehicle.axles, class, max_axles))
-        continue
-      }
-    }
-
-    decision = Decision.new(vehicle, class, reason)
-    if not decision.is_correction() or confirm(decision) { return decision }
-    Attendant.show(:not_corrected)
-  }
-}
-
-fn announce(vehicle: Vehicle) {
-  Attendant.show(:arrived(vehicle))
-  match Attendant.drop_typed_lines() {
-    :dropped => {}
-    :stopped(why) => fail why
-    :timed_out | :canceled | :malformed => fail Stop.interrupted
-  }
-}
-
-// Returns none if the answer didn't choose a class.
-fn ask_class(lane: ClassTable, vehicle: Vehicle) -> Class? {
-  typed = match Attendant.ask_class(vehicle) {
-    :typed(line) => line
-    :stopped(why) => fail why
-    :timed_out | :canceled | :malformed => fail Stop.interrupted
-  }
-
-  if typed.is_blank() { return vehicle.sensed }
-  if commands.is_command(typed) {
-    commands.run(typed)
-    return none
-  }
-
-  match lane.complete(typed.trim()) {
-    [class] => return class
-    [] => Attendant.show(:unknown_class(lane.classes))
-    several => Attendant.show(:ambiguous_class(several))
-  }
-
-  none
-}
-
-fn ask_reason() -> Reason? {
-  match Attendant.ask_reason() {
-    :chosen(reason) => reason
-    :back => none
-    :stopped(why) => fail why
-    :timed_out | :canceled | :malformed => fail Stop.interrupted
-  }
-}
-
-fn confirm(decision: Decision) -> Bool {
-  match Attendant.confirm(decision) {
-    :yes => true
-    :no => false
-    :stopped(why) => fail why
-    :timed_out | :canceled | :malformed => fail Stop.interrupted
+    class = questions.ask_class(lane, vehicle) else continue
+    decision = questions.justify(vehicle, class) else continue
+    if not decision.is_correction() or questions.confirm(decision) { return decision }
   }
 }
 
