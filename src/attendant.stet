@@ -4,7 +4,7 @@ import ./audit { Summary }
 import ./classes { Class, Code }
 import ./ledger { Entry, Standing }
 import ./pipe { Leftover }
-import ./rules { Decision, Reason, Vehicle }
+import ./rules { Decision, Purpose, Reason, Vehicle }
 import ./sensors { BadReading }
 
 pub port Attendant {
@@ -12,7 +12,10 @@ pub port Attendant {
   drop_typed_lines() within forever -> dropped | stopped(Stop)
 
   ask_class(vehicle: Vehicle) within forever -> typed(Text) | stopped(Stop)
-  ask_reason() within forever -> chosen(Reason) | back | stopped(Stop)
+
+  ask_reason(purpose: Purpose) within forever -> chosen(Reason) | back | stopped(Stop)
+    guarded claim if result is :chosen(reason) { reason.purpose == purpose }
+
   confirm(decision: Decision) within forever -> yes | no | stopped(Stop)
 
   // Waits for a line while the lane is empty. It's canceled when a vehicle arrives.
@@ -67,14 +70,19 @@ pub Notice is Shown {
       :ambiguous_class(choices) => "More than one class starts that way: {codes(choices)}."
       :too_many_axles(axles, class, max_axles) => "Refused: {class.code} allows at most {max_axles.with_noun("axle", "axles")}, and the sensors measured {axles}."
       :not_corrected => "Correction dropped. Nothing has been charged."
-      :charged(Entry { vehicle, sensed, charged, fare, .. }) =>
+      :charged(Entry { vehicle, charged: none, .. }) => "Waived vehicle {vehicle}"
+      :charged(Entry { vehicle, sensed, charged: some(charged), fare, .. }) =>
         "Charged {fare}: vehicle {vehicle} as {charged_class(charged, sensed)}"
-      :already_charged(Standing { vehicle, sensed, charged, paid, .. }) =>
+      :already_charged(Standing { vehicle, charged: none, .. }) =>
+        "Vehicle {vehicle} was already waived"
+      :already_charged(Standing { vehicle, sensed, charged: some(charged), paid, .. }) =>
         "Vehicle {vehicle} was already charged {paid} as {charged_class(charged, sensed)}"
       :left_waiting(Leftover { line, is_cut_short }) =>
         "LEFT WAITING: {as_written(line)}{if is_cut_short { " (cut short)" } else { "" }}"
-      :total(Summary { vehicles, total }) =>
-        "Shift total: {total} from {vehicles.with_noun("vehicle", "vehicles")}"
+      :total(Summary { vehicles, waived, total }) => {
+        apart = if waived > 0 { ", {waived.with_commas()} waived" } else { "" }
+        "Shift total: {total} from {vehicles.with_noun("vehicle", "vehicles")}{apart}"
+      }
       :help => "Press Enter to confirm, or type a class code. Commands: /total, /quit"
     }
   }

@@ -4,7 +4,8 @@ import ./classes { Code, Money }
 import ./ledger { Entry, Ledger, Standing }
 import ./rules { Decision }
 
-pub data Summary { vehicles: Size, total: Money }
+// `vehicles` leaves out those that stand waived.
+pub data Summary { vehicles: Size, waived: Size = 0, total: Money }
 
 pub port Audit {
   // `written` means that the line is on the disk. A vehicle that has a line doesn't get another.
@@ -103,12 +104,13 @@ pub AuditFile is Audit {
         and file.name == @path.display()
         and ledger.rows_of(ledger.mended(found)) is some(rows)
         and summary.total == rows.sum(row => row.fare)
-        and summary.vehicles == Set.of(rows.map(row => row.vehicle)).size
+        and summary.vehicles + summary.waived == Set.of(rows.map(row => row.vehicle)).size
     }
 
     @bookmark = none  // A bookmark can miss an edit that keeps the size, so read the file itself.
     @refresh() catch e { return :failed("{e}") }
-    :summary(Summary { vehicles: @known.by_vehicle.size, total: @known.total })
+    waived = @known.by_vehicle.count((_, standing) => standing.charged is none)
+    :summary(Summary { vehicles: @known.by_vehicle.size - waived, waived, total: @known.total })
   }
 }
 

@@ -187,6 +187,7 @@ test "however the file is meddled with, no console charges twice, and each total
 const first: Str = "2027-01-07T09:00:00.000Z,1,2,CAR,CAR,,3.00\n"
 const second: Str = "2027-01-07T09:01:00.000Z,2,5,HEAVY,HEAVY,,14.00\n"
 const refund: Str = "2027-01-07T09:02:00.000Z,1,2,CAR,MOTO,permit,-1.50\n"
+const waiver: Str = "2027-01-07T09:03:00.000Z,1,2,CAR,,no_vehicle,-3.00\n"
 
 // Returns what the file holds once it has been opened.
 fn reopened(contents: [u8]) -> Text {
@@ -197,7 +198,7 @@ fn reopened(contents: [u8]) -> Text {
 
 test "a line that was cut short is removed" {
   whole = ledger.header() + first
-  line = each(second, refund)
+  line = each(second, refund, waiver)
   torn = line.first_bytes(each(0..line.size - 1))
   expect reopened(concat([whole, torn, List.filled(each(0, 5), u8(0))])) == whole
 }
@@ -209,7 +210,7 @@ test "a last line with zeros in it is removed" {
 }
 
 test "a line that lacks only its line break is kept" {
-  whole = ledger.header() + first + each(second, refund)
+  whole = ledger.header() + first + each(second, refund, waiver)
   expect reopened(whole.trim_end()) == whole
 }
 
@@ -273,7 +274,7 @@ fn file_of(charges: [Charge]) -> Text {
       vehicle: classes.Code("V-{made.id}"),
       axles: made.axles,
       sensed: "TRUCK",
-      charged: "CAR",
+      charged: fixtures.car_unless_waived(made.reason),
       reason: made.reason,
       fare: Money.units(made.cents),
     }.line()

@@ -1,6 +1,6 @@
 // The lane that the tests share.
 import ./classes { Class, ClassTable, Code }
-import ./rules { Vehicle }
+import ./rules { Reason, Vehicle }
 
 pub const classes_csv: Str = """
   code,name,max_axles,fare
@@ -23,4 +23,9 @@ pub fn vehicle(id: Code, sensed: Str, axles: Size) -> Vehicle {
 // Returns an audit file's lines, without the header and the times.
 pub fn without_times(contents: Str) -> List<Text> {
   contents.lines()[1..].map(line => copy line.cut(',').1 else "")
+}
+
+// Returns the class that a line with this reason has, which is none for a waiver.
+pub fn car_unless_waived(reason: Reason?) -> Code? {
+  if reason is some(:no_vehicle | :unpaid | :emergency) { none } else { "CAR" }
 }

@@ -4,16 +4,18 @@ import ./classes { Code, Money }
 import ./rules { Decision, Reason, Vehicle }
 
 // One line of the audit file. Its fare is the money that moved, which is negative if it was given
-// back. That comes last, so a line that was cut short can't look whole.
+// back. That comes last, so a line that was cut short can't look whole. A waiver has no class.
 pub data Entry {
   time: Moment,
   vehicle: Code,
   axles: Size,
   sensed: Code,
-  charged: Code,
+  charged: Code?,
   reason: Reason?,
   fare: Money,
 }
+  where (charged is none) == (reason is some(why) and why.purpose is :waiver),
+    "must have either a class or a waiver's reason"
 
 pub Entry is csv.Csv { is_saved = true }
 
@@ -49,12 +51,13 @@ pub fn Entry.line(self) -> Text {
   writer.take_text()
 }
 
-// What a vehicle's lines come to. The reading and the class are those of the latest one.
+// What a vehicle's lines come to. The reading and the class are those of the latest one, so
+// it has no class if it stands waived.
 pub data Standing {
   vehicle: Code,
   axles: Size,
   sensed: Code,
-  charged: Code,
+  charged: Code?,
   paid: Money,
   lines: Size,
 }

@@ -23,8 +23,12 @@ test "a line keeps the sensed class beside the charged one" {
 }
 
 test "lines read back as they were written, and add up" (rows: List<(u8, i32, Reason?)>) {
-  entries =
-    rows.map(((id, cents, reason)) => Entry { ..entry_for("{id}", Money.units(cents)), reason })
+  entries = rows.map(((id, cents, reason)) => Entry {
+    ..entry_for("{id}", Money.units(cents)),
+    charged: fixtures.car_unless_waived(reason),
+    reason,
+  })
+
   ledger = Ledger.parse(header() + entries.map(entry => entry.line()).join(""))
   expect ledger.entries == entries
   expect ledger.total.units == rows.sum(row => Int(row.1))
@@ -56,6 +60,13 @@ test "a damaged line is refused, and not left out of the total" {
   fare = each("", "3.0x", "-")
   expect Ledger.parse(
     "{first_line}1970-01-01T00:00:00Z,17,2,CAR,CAR,,{fare}\n"
+  ) fails csv.RecordError { line: 2, .. }
+}
+
+test "a line has either a class or a waiver's reason" {
+  class_and_reason = each(",", ",permit", "CAR,unpaid")
+  expect Ledger.parse(
+    "{first_line}1970-01-01T00:00:00Z,17,2,CAR,{class_and_reason},0.00\n"
   ) fails csv.RecordError { line: 2, .. }
 }
 

@@ -206,6 +206,20 @@ test "a repeat shows the sum of its lines and its latest class, and is counted o
   })
 }
 
+test "a waived vehicle's repeat says so, and the total counts it apart" with scenarios {
+  with_feed("1 HEAVY 6\n2 CAR 2\n1 CAR 2\n", () => {
+    write_audit(["1,6,HEAVY,,no_vehicle,0.00", "2,2,CAR,,unpaid,0.00", "2,2,CAR,CAR,,3.00"])
+    expect run_command(arguments).stdout == """
+      {help}
+      Vehicle 1 was already waived
+      Vehicle 2 was already charged 3.00 as CAR
+      {reused_id(3, "1", "HEAVY, 6 axles")}
+      Shift total: 3.00 from 1 vehicle, 1 waived
+
+      """
+  })
+}
+
 fn refusal(message: Str) -> CommandResult {
   CommandResult { exit_code: 2, stderr: "booth: {message}\n" }
 }
@@ -219,6 +233,15 @@ test "the console doesn't start on a file that it can't use" with scenarios {
     write_file("classes.csv", "code,name,max_axles,fare\n")
     expect run_command(arguments) == refusal("can't use the class table: the table has no classes")
     expect read_file("shift.csv") is none
+  })
+}
+
+test "the console doesn't start on a file that gives back more than was paid" with scenarios {
+  with_feed("9 CAR 2\n", () => {
+    write_audit(["6,6,HEAVY,HEAVY,,14.00", "7,2,CAR,CAR,,3.00", "7,2,CAR,,unpaid,-9.00"])
+    expect run_command(arguments, input: "\n")
+      == refusal("can't use the audit file: vehicle 7's lines add up to less than nothing")
+    expect audited().size == 3
   })
 }
 

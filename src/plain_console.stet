@@ -2,7 +2,7 @@
 import io
 import system
 import ./attendant { Attendant, Stop }
-import ./rules { Decision, Reason, Vehicle }
+import ./rules { Decision, Purpose, Vehicle }
 
 pub fn ask_class(vehicle: Vehicle) -> Attendant.ask_class {
   claim if result is :typed(answer) { last read_line returned line and line == answer }
@@ -10,20 +10,23 @@ pub fn ask_class(vehicle: Vehicle) -> Attendant.ask_class {
   :typed(ask("Class [{vehicle.sensed.code}]:") catch why { return :stopped(why) })
 }
 
-pub fn ask_reason() -> Attendant.ask_reason {
+pub fn ask_reason(purpose: Purpose) -> Attendant.ask_reason {
   claim if result is :chosen(reason) {
-    last read_line returned line and line.to_int() == Int(reason) + 1
+    last read_line returned line
+      and line.to_int() is some(number)
+      and purpose.menu().get(number - 1) == reason
   }
 
-  for index, reason in Reason.all { Console.print("  {index + 1}. {reason.label}") }
+  reasons = purpose.menu()
+  for index, reason in reasons { Console.print("  {index + 1}. {reason.label}") }
   loop {
-    answer = ask("Reason [1-{Reason.all.size}, or Enter to go back]:") catch why {
+    answer = ask("Reason [1-{reasons.size}, or Enter to go back]:") catch why {
       return :stopped(why)
     }
 
     if answer.is_empty() { return :back }
-    if answer.to_int() is some(number) and 1 <= number <= Reason.all.size {
-      return :chosen(Reason.all[number - 1])
+    if answer.to_int() is some(number) and 1 <= number <= reasons.size {
+      return :chosen(reasons[number - 1])
     }
   }
 }

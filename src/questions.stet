@@ -2,7 +2,7 @@
 import ./attendant { Attendant, Notice, Stop }
 import ./classes { Class, ClassTable }
 import ./commands
-import ./rules { Decision, Reason, Vehicle }
+import ./rules { Decision, Purpose, Reason, Vehicle }
 
 // Shows the vehicle that the next questions are about.
 pub fn announce(notice: Notice) {
@@ -42,7 +42,7 @@ pub fn ask_class(lane: ClassTable, vehicle: Vehicle) -> Class? {
 pub fn justify(vehicle: Vehicle, class: Class) -> Decision? {
   match rules.judge(vehicle, class) {
     :allowed => Decision.new(vehicle, class, none)
-    :needs_reason => Decision.new(vehicle, class, try ask_reason())
+    :needs_reason => Decision.new(vehicle, class, try ask_reason(:lower_class))
     :too_many_axles(max_axles) => {
       Attendant.show(:too_many_axles(vehicle.axles, class, max_axles))
       none
@@ -50,8 +50,8 @@ pub fn justify(vehicle: Vehicle, class: Class) -> Decision? {
   }
 }
 
-fn ask_reason() -> Reason? {
-  match Attendant.ask_reason() {
+fn ask_reason(purpose: Purpose) -> Reason? {
+  match Attendant.ask_reason(purpose) {
     :chosen(reason) => reason
     :back => {
       Attendant.show(:not_corrected)

@@ -4,14 +4,22 @@ import ./classes { Class, Code }
 // What the sensors reported about one vehicle.
 pub data Vehicle { id: Code, sensed: Class, axles: Size }
 
-// Why a class was lowered. The audit file has the case's name, and the menu shows its label.
-pub table Reason | label: Str {
-  height_misread | "Height misread (roof load, aerial)"
-  axles_misread  | "Axles miscounted"
-  two_vehicles   | "Two vehicles sensed as one"
-  permit         | "Permit or exemption shown"
-  supervisor     | "Supervisor's instruction"
+// What a reason is given for. Each has its own menu.
+pub type Purpose = lower_class | waiver
+
+// The audit file has the case's name, and the menu shows its label.
+pub table Reason | purpose: Purpose | label: Str {
+  height_misread | :lower_class     | "Height misread (roof load, aerial)"
+  axles_misread  | :lower_class     | "Axles miscounted"
+  two_vehicles   | :lower_class     | "Two vehicles sensed as one"
+  permit         | :lower_class     | "Permit or exemption shown"
+  supervisor     | :lower_class     | "Supervisor's instruction"
+  no_vehicle     | :waiver          | "No vehicle there"
+  unpaid         | :waiver          | "Driver didn't pay"
+  emergency      | :waiver          | "Emergency vehicle"
 }
+
+pub fn Purpose.menu(self) -> List<Reason> { Reason.all.filter(reason => reason.purpose == self) }
 
 pub type Verdict = allowed | needs_reason | too_many_axles(max_axles: Size)
 

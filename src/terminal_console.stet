@@ -11,7 +11,7 @@ import ./attendant { Attendant, Notice, Stop }
 import ./classes { ClassTable }
 import ./commands
 import ./plain_console
-import ./rules { Decision, Reason, Vehicle }
+import ./rules { Decision, Purpose, Vehicle }
 
 // Keys that come this soon after a vehicle is shown were pressed before anyone could read it.
 const reaction_time = 50ms
@@ -56,25 +56,21 @@ pub TerminalConsole is Attendant {
     }
   }
 
-  fn ask_reason(self) -> Attendant.ask_reason {
+  fn ask_reason(self, purpose: Purpose) -> Attendant.ask_reason {
     claim if result is :chosen(reason) {
-      (any prompt.Menu.select returned some(index) { index == Int(reason) })
-        or plain_console.ask_reason returned :chosen(reason)
+      (any prompt.Menu.select returned some(index) { purpose.menu().get(index) == reason })
+        or plain_console.ask_reason(purpose) returned :chosen(reason)
     }
 
-    var menu =
-      prompt.Menu.new("Reason (Esc to go back)", Reason.all.map(reason => copy reason.label))
+    reasons = purpose.menu()
+    var menu = prompt.Menu.new("Reason (Esc to go back)", reasons.map(reason => copy reason.label))
     answer: Attendant.ask_reason? = on_terminal(screen => with screen_io.ScreenIo = screen {
-      if menu.select() is some(index) {
-        Attendant.ask_reason.chosen(Reason.all[index])
-      } else {
-        :back
-      }
+      if menu.select() is some(index) { Attendant.ask_reason.chosen(reasons[index]) } else { :back }
     }) catch why {
       return :stopped(why)
     }
 
-    answer else plain_console.ask_reason()
+    answer else plain_console.ask_reason(purpose)
   }
 
   fn confirm(self, decision: Decision) -> Attendant.confirm {
