@@ -83,14 +83,15 @@ pub Notice is Shown {
         apart = if waived > 0 { ", {waived.with_commas()} waived" } else { "" }
         "Shift total: {total} from {vehicles.with_noun("vehicle", "vehicles")}{apart}"
       }
-      :help => "Press Enter to confirm, or type a class code. Commands: /total, /quit"
+      :help => "Press Enter to confirm, or type a class code. Commands: /total, /waive, /quit"
     }
   }
 }
 
 pub fn confirmation_question(decision: Decision) -> Text {
-  sensed = decision.vehicle.sensed
-  "Charge {decision.charged.fare} as {describe(decision.charged)} instead of {sensed.fare} as {sensed.code}?"
+  Vehicle { id, sensed, .. } = decision.vehicle
+  class = decision.charged else return "Waive the fare of vehicle {id}?"
+  "Charge {class.fare} as {describe(class)} instead of {sensed.fare} as {sensed.code}?"
 }
 
 fn describe(class: Class) -> Text { "{class.code} ({printf.replace_control_chars(class.name)})" }

@@ -2,11 +2,13 @@
 import ./attendant { Attendant, Stop }
 import ./audit { Audit }
 import ./classes { ClassTable }
+import ./commands
 import ./ledger { Standing }
 import ./questions
 import ./rules { Decision, Vehicle }
 
-// `reused_id` means that the vehicle wasn't charged, since its id is on another reading's line.
+// `charged` includes a waiver. `reused_id` means that the vehicle wasn't charged, since its id is
+// on another reading's line.
 pub type Outcome = charged | reused_id(Standing)
 
 pub fn serve(lane: ClassTable, vehicle: Vehicle) -> Outcome {
@@ -70,18 +72,20 @@ pub fn serve(lane: ClassTable, vehicle: Vehicle) -> Outcome {
 }
 
 // The attendant's last answer about this vehicle was Enter for the sensed class, or else named the
-// charged class in the lane's table.
+// charged class in the lane's table, or was /waive for a waiver.
 spec fn is_chosen(lane: ClassTable, decision: Decision) -> Bool {
   last Attendant.ask_class(decision.vehicle) returned :typed(typed)
     and if typed.is_blank() {
       decision.charged == decision.vehicle.sensed
+    } else if decision.charged is some(class) {
+      lane.is_named(class, typed.trim())
     } else {
-      lane.is_named(decision.charged, typed.trim())
+      commands.is_waive(typed)
     }
 }
 
-// A correction is the one that the attendant last said yes to, with the reason that they last
-// chose. They gave both since they last typed a class.
+// A correction or a waiver is the one that the attendant last said yes to, with the reason that
+// they last chose. They gave both since they last typed a class.
 spec fn is_agreed(decision: Decision) -> Bool {
   (if decision.charged != decision.vehicle.sensed {
     last Attendant.confirm(decision) returned :yes
@@ -98,12 +102,17 @@ spec fn is_settled() -> Bool {
     or any Attendant.ask_class returned :typed(typed) { typed.is_blank() }
 }
 
-// Asks until the attendant has settled on a class that may be charged.
+// Asks until the attendant has settled on a class that may be charged, or on a waiver.
 fn decide(lane: ClassTable, vehicle: Vehicle) -> Decision {
   questions.announce(:arrived(vehicle))
   loop {
-    class = questions.ask_class(lane, vehicle) else continue
-    decision = questions.justify(vehicle, class) else continue
+    justified = match questions.ask_class(lane, vehicle) else continue {
+      :enter => questions.justify(vehicle, vehicle.sensed)
+      :class(class) => questions.justify(vehicle, class)
+      :request(:waive) => questions.justify_waiver(vehicle)
+    }
+
+    decision = justified else continue
     if not decision.is_correction() or questions.confirm(decision) { return decision }
   }
 }

@@ -92,7 +92,7 @@ test "an unknown or ambiguous code lists the choices, and asks again" {
 }
 
 test "closing the console at any question charges nothing" {
-  will_type(each(List<Str>(), ["car"], ["heavy"]))
+  will_type(each(List<Str>(), ["car"], ["heavy"], ["/waive"]))
   expect serve(lane(), vehicle("7", "BUS", 2)) fails :closed
   expect Audit.append never called
 }
@@ -102,4 +102,27 @@ test "a vehicle that has been charged isn't asked about again" {
   for _ in 0..2 { expect serve(lane(), vehicle("7", "BUS", 2)) == :charged }
   expect Attendant.shown[2..] == ["Vehicle 7 was already charged 6.00 as BUS"]
   expect audited().size == 1
+}
+
+test "a waiver takes any axles, and has a reason, a yes and a line before it's shown" {
+  will_type([each("/waive", " /W ")])
+  Attendant.ask_reason.answer_next(:chosen(:emergency))
+  Attendant.confirm.answer_next(:yes)
+  expect serve(lane(), vehicle("7", "BUS", 9)) == :charged
+  expect before Audit.append(made) {
+    Attendant.ask_reason(:waiver) called and Attendant.confirm(made) returned :yes
+  }
+
+  expect Attendant.shown[1..] == ["Waived vehicle 7"]
+  expect audited() == ["7,9,BUS,,emergency,0.00"]
+}
+
+test "a waiver with no reason, or that isn't confirmed, is dropped along with its reason" {
+  will_type(["/waive", "/waive", ""])
+  Attendant.ask_reason.answer_next(:back)
+  Attendant.ask_reason.answer_next(:chosen(:unpaid))
+  Attendant.confirm.answer_next(:no)
+  expect serve(lane(), vehicle("7", "BUS", 2)) == :charged
+  expect Attendant.shown.count(line => line == "Correction dropped. Nothing has been charged.") == 2
+  expect audited() == ["7,2,BUS,BUS,,6.00"]
 }

@@ -4,22 +4,32 @@ import ./audit { Audit }
 
 pub table Command | word: Str {
   total           | "/total"
+  waive           | "/waive"
   quit            | "/quit"
 }
 
+// A command whose effect depends on the question that it was typed at.
+pub type Request = waive
+
 pub fn is_command(typed: Str) -> Bool { typed.trim().starts_with("/") }
+
+// Whether the line is /waive or a start of it, with nothing after that.
+pub spec fn is_waive(typed: Str) -> Bool { "/waive".starts_with(typed.trim().lower_ascii()) }
 
 pub fn starting_with(prefix: Str) -> List<Command> {
   Command.all.filter(command => command.word.starts_with(prefix.lower_ascii()))
 }
 
 // A command may be shortened, as a class code may. Anything else shows the help.
-pub fn run(typed: Str) {
+pub fn run(typed: Str) -> Request? {
   match starting_with(typed.trim()) {
     [:total] => show_total()
+    [:waive] => return :waive
     [:quit] => fail Stop.closed
     else => Attendant.show(:help)
   }
+
+  none
 }
 
 pub fn show_total() {

@@ -27,9 +27,9 @@ pub fn Entry.of(decision: Decision, time: Moment) -> Entry {
     vehicle: decision.vehicle.id,
     axles: decision.vehicle.axles,
     sensed: decision.vehicle.sensed.code,
-    charged: decision.charged.code,
+    charged: decision.charged?.code,
     reason: decision.reason,
-    fare: decision.charged.fare,
+    fare: decision.fare(),
   }
 }
 
@@ -37,9 +37,9 @@ pub spec fn Entry.records(self, decision: Decision) -> Bool {
   @vehicle == decision.vehicle.id
     and @axles == decision.vehicle.axles
     and @sensed == decision.vehicle.sensed.code
-    and @charged == decision.charged.code
+    and @charged == decision.charged?.code
     and @reason == decision.reason
-    and @fare == decision.charged.fare
+    and @fare == decision.fare()
 }
 
 pub fn header() -> Text { csv.column_names<Entry>().join(",") + "\n" }

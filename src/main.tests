@@ -9,7 +9,7 @@ import ./ledger
 
 const arguments: Str = "--classes classes.csv --sensors feed --audit shift.csv"
 
-const help: Str = "Press Enter to confirm, or type a class code. Commands: /total, /quit"
+const help: Str = "Press Enter to confirm, or type a class code. Commands: /total, /waive, /quit"
 
 fn with_feed(feed: Str, scene: fn()) {
   scenarios.run(
@@ -277,7 +277,7 @@ test "a feed file's vehicles aren't listed as left waiting" with scenarios {
 
 test "an unknown command shows the help, and charges nothing" with scenarios {
   with_feed("1 CAR 2\n", () => {
-    expect run_command(arguments, input: "/\n/sum\n").stdout.count(help) == 3
+    expect run_command(arguments, input: "/\n/sum\n/waive 1\n/total 1\n").stdout.count(help) == 5
     expect audited().is_empty()
   })
 }
@@ -470,6 +470,24 @@ test "an id that another console charges during the question is reported if its 
       "Class [HEAVY]:\n{reused_id(1, "7", "CAR, 2 axles")}\nShift total: 3.00 from 1 vehicle\n"
     )
     expect audited() == ["7,2,CAR,CAR,,3.00"]
+  })
+}
+
+test "of a waiver and a charge at two consoles, only the first to be answered counts"
+    with scenarios {
+  with_feed("1 CAR 2\n", () => {
+    (waive, charge) = ("/waive\n3\ny\n", "\n")
+    (first, second, line, verdict) = each(
+      (waive, charge, "1,2,CAR,,emergency,0.00", "waived"),
+      (charge, waive, "1,2,CAR,CAR,,3.00", "charged 3.00 as CAR"),
+    )
+    slow = start_command(arguments)
+    wait(1s)
+    expect run_command(arguments, input: first).exit_code == 0
+    slow.type_text(second)
+    expect slow.wait_for_exit(1s) == 0
+    expect slow.stdout().contains("Vehicle 1 was already {verdict}\n")
+    expect audited() == [line]
   })
 }
 

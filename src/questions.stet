@@ -1,7 +1,7 @@
 // The questions that lead to a decision about a vehicle.
 import ./attendant { Attendant, Notice, Stop }
 import ./classes { Class, ClassTable }
-import ./commands
+import ./commands { Request }
 import ./rules { Decision, Purpose, Reason, Vehicle }
 
 // Shows the vehicle that the next questions are about.
@@ -14,22 +14,21 @@ pub fn announce(notice: Notice) {
   }
 }
 
-// Returns none if the answer didn't choose a class.
-pub fn ask_class(lane: ClassTable, vehicle: Vehicle) -> Class? {
+pub type Answer = enter | class(Class) | request(Request)
+
+// Returns none if the answer has been dealt with, and the question has to be asked again.
+pub fn ask_class(lane: ClassTable, vehicle: Vehicle) -> Answer? {
   typed = match Attendant.ask_class(vehicle) {
     :typed(line) => line
     :stopped(why) => fail why
     :timed_out | :canceled | :malformed => fail Stop.interrupted
   }
 
-  if typed.is_blank() { return vehicle.sensed }
-  if commands.is_command(typed) {
-    commands.run(typed)
-    return none
-  }
+  if typed.is_blank() { return :enter }
+  if commands.is_command(typed) { return :request(try commands.run(typed)) }
 
   match lane.complete(typed.trim()) {
-    [class] => return class
+    [class] => return :class(class)
     [] => Attendant.show(:unknown_class(lane.classes))
     several => Attendant.show(:ambiguous_class(several))
   }
@@ -48,6 +47,11 @@ pub fn justify(vehicle: Vehicle, class: Class) -> Decision? {
       none
     }
   }
+}
+
+// Returns none if the attendant goes back.
+pub fn justify_waiver(vehicle: Vehicle) -> Decision? {
+  Decision.waiver(vehicle, try ask_reason(:waiver))
 }
 
 fn ask_reason(purpose: Purpose) -> Reason? {

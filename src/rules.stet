@@ -1,5 +1,5 @@
 // Which classes a vehicle may be charged as.
-import ./classes { Class, Code }
+import ./classes { Class, Code, Fare }
 
 // What the sensors reported about one vehicle.
 pub data Vehicle { id: Code, sensed: Class, axles: Size }
@@ -37,20 +37,23 @@ pub fn judge(vehicle: Vehicle, class: Class) -> Verdict {
   :needs_reason
 }
 
-// A class that a vehicle may be charged as. Nothing else can be written to the audit file.
+// A class that a vehicle may be charged as, or none to waive its fare. Nothing else can be written
+// to the audit file.
 pub type Decision {
   pub readonly vehicle: Vehicle,
-  pub readonly charged: Class,
+  pub readonly charged: Class?,
   pub readonly reason: Reason?,
 }
   // A lower class has a reason, and room for the measured axles.
-  claim if @charged.rank < @vehicle.sensed.rank {
-    @reason is not none and has_room(@charged, @vehicle)
+  claim if @charged is some(class) and class.rank < @vehicle.sensed.rank {
+    @reason is not none and has_room(class, @vehicle)
   }
-  // However the table is ordered, the lane never takes less than the sensed fare without those.
-  claim if @charged.fare < @vehicle.sensed.fare {
-    @reason is not none and has_room(@charged, @vehicle)
+  // However the table is ordered, no class takes less than the sensed fare without those.
+  claim if @charged is some(class) and class.fare < @vehicle.sensed.fare {
+    @reason is not none and has_room(class, @vehicle)
   }
+  // Every waiver has a waiver's reason, and nothing else has one.
+  claim (@charged is none) == (@reason is some(why) and why.purpose is :waiver)
 
 spec fn has_room(class: Class, vehicle: Vehicle) -> Bool {
   if class.max_axles is some(limit) { vehicle.axles <= limit } else { true }
@@ -59,8 +62,22 @@ spec fn has_room(class: Class, vehicle: Vehicle) -> Bool {
 pub fn Decision.new(take vehicle: Vehicle, take charged: Class, reason: Reason?) -> Decision {
   proved require judge(vehicle, charged)
     == if reason is none { Verdict.allowed } else { Verdict.needs_reason }
+  proved require if reason is some(why) { why.purpose is :lower_class }
 
   Decision { vehicle, charged, reason }
+}
+
+pub fn Decision.waiver(take vehicle: Vehicle, reason: Reason) -> Decision {
+  proved require reason.purpose is :waiver
+
+  Decision { vehicle, charged: none, reason }
+}
+
+// What the vehicle should have paid in all.
+pub fn Decision.fare(self) -> Fare {
+  claim result == if @charged is some(class) { class.fare } else { 0 }
+
+  @charged?.fare else 0
 }
 
 pub fn Decision.is_correction(self) -> Bool { @charged != @vehicle.sensed }

@@ -58,11 +58,11 @@ pub fn run(lane: ClassTable, edit feed: Feed) -> Int {
   claim last next_line returned none or list_left_waiting called
   claim before next_line(_) { not list_left_waiting called and not next_line failed _ }
 
-  // Every charge is for the latest reading, and is one of the lane's classes.
+  // Every charge is for the latest reading, and is a waiver or one of the lane's classes.
   claim before Audit.append(decision) {
     last sensors.parse returned vehicle
       and vehicle == decision.vehicle
-      and lane.classes.has(decision.charged)
+      and if decision.charged is some(class) { lane.classes.has(class) }
   }
 
   var bad_readings = 0
@@ -133,11 +133,17 @@ fn wait_in_empty_lane(edit feed: Feed) -> FeedResult {
   Attendant.show(:waiting)
   (heard, answer) = tasks.race(() => feed.read(), () => Attendant.listen())
   match answer {
-    :typed(typed) => if commands.is_command(typed) { commands.run(typed) }
+    :typed(typed) => if commands.is_command(typed) { run_in_empty_lane(typed) }
     :stopped(why) => fail why
     :canceled => {}
     :timed_out | :malformed => fail Stop.interrupted
   }
 
   heard
+}
+
+fn run_in_empty_lane(typed: Str) {
+  match commands.run(typed) else return {
+    :waive => Attendant.show(:help)
+  }
 }

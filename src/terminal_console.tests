@@ -57,6 +57,17 @@ test "Tab completes a command" with scenarios {
   })
 }
 
+test "/waive completes, and has a menu of its own" with scenarios {
+  at_terminal("1 HEAVY 6\n", "", console => {
+    press(console, "/w\t", "Class [HEAVY]: /waive")
+    press(console, "\r", "Emergency vehicle")
+    expect not screen(console).contains("Axles miscounted")
+    press(console, "\u{1b}[B\r", "Waive the fare of vehicle 1? [y/n]")
+    press(console, "y\r", "Shift total: 0.00 from 0 vehicles, 1 waived")
+    expect audited() == ["1,6,HEAVY,,unpaid,0.00"]
+  })
+}
+
 test "Tab offers every code that starts with what was typed" {
   expect completions(fixtures.lane(), "car").candidates == ["CAR", "CARTR"]
   expect completions(fixtures.lane(), "").candidates.size == 6
@@ -101,6 +112,7 @@ table EarlyKeys | typed: Str {
   higher_class  | "heavy\ry\r"
   lower_class   | "car\r1\ry\r"
   total         | "/total\r"
+  waiver        | "/waive\r\u{1b}[B\ry\r"
 }
 
 type TypedAhead = List<EarlyKeys> where it.size <= 5

@@ -48,6 +48,7 @@ def at_a_terminal(sensors):
         # In an empty lane, commands work, and Enter isn't saved up for the next vehicle.
         expect(screen, "Waiting for a vehicle.")
         press("\r", "Waiting for a vehicle.")
+        press("/waive\r", "Commands: ")
 
         # A reading may come in pieces, with a command between them.
         os.write(sensors, b"1 BU")
