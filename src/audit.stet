@@ -12,7 +12,12 @@ pub port Audit {
   append(decision: Decision) keeps within forever
     -> written(Entry) | already_charged(Standing) | failed(Text)
 
-  find(vehicle: Str) within forever -> charged(Standing) | not_charged | failed(Text)
+  // Adds a line for the difference between `seen` and the decision, if the vehicle still stands so.
+  amend(seen: Standing, decision: Decision) keeps within forever
+    -> written(Entry) | changed_elsewhere | failed(Text)
+
+  // With no id, this finds the vehicle on the file's last line.
+  find(vehicle: Str?) within forever -> charged(Standing) | not_charged | failed(Text)
   summarize() within forever -> summary(Summary) | failed(Text)
 }
 
@@ -62,7 +67,7 @@ pub fn AuditFile.open(take path: Path) -> AuditFile {
 pub AuditFile is Audit {
   fn append(edit self, decision: Decision) -> Audit.append {
     claim if result is :written(entry) {
-      entry.records(decision) and store(entry: entry) returned _ and @known.entries.has(entry)
+      entry.records(decision, 0) and store(entry: entry) returned _ and @known.entries.has(entry)
     }
 
     claim if result is :already_charged(standing) {
@@ -73,7 +78,7 @@ pub AuditFile is Audit {
     // is neither one that was known nor one that has just been read from the file.
     claim store.calls.size <= 1
     claim before store(log, entry) {
-      entry.records(decision)
+      entry.records(decision, 0)
         and log.file.name == (old @path).display()
         and not (old @known).has_charged(entry.vehicle)
         and every load(_, _) returned loaded { not loaded.has_charged(entry.vehicle) }
@@ -85,15 +90,23 @@ pub AuditFile is Audit {
     @write(decision) catch e { :failed("{e}") }
   }
 
-  fn find(edit self, vehicle: Str) -> Audit.find {
+  fn amend(edit self, seen: Standing, decision: Decision) -> Audit.amend {
+    @write_change(seen, decision) catch e { :failed("{e}") }
+  }
+
+  fn find(edit self, vehicle: Str?) -> Audit.find {
     claim if result is :charged(standing) {
-      standing.vehicle == vehicle and standing.sums_up(@known.entries)
+      standing.vehicle == (vehicle else @known.entries.last()?.vehicle)
+        and standing.sums_up(@known.entries)
     }
 
-    claim if result is :not_charged { not @known.has_charged(vehicle) }
+    claim if result is :not_charged {
+      if vehicle is some(id) { not @known.has_charged(id) } else { @known.entries.is_empty() }
+    }
 
     @refresh() catch e { return :failed("{e}") }
-    if @known.find(vehicle) is some(standing) { :charged(standing) } else { :not_charged }
+    id = vehicle else @known.entries.last()?.vehicle else return :not_charged
+    if @known.find(id) is some(standing) { :charged(standing) } else { :not_charged }
   }
 
   fn summarize(edit self) -> Audit.summarize {
@@ -115,15 +128,25 @@ pub AuditFile is Audit {
 }
 
 fn AuditFile.write(edit self, decision: Decision) -> Audit.append {
-  var log = @begin_turn()
+  log = @begin_turn()
   if @known.find(decision.vehicle.id) is some(earlier) { return :already_charged(earlier) }
 
-  entry = Entry.of(decision, Clock.now())
+  :written(@finish_turn(log, Entry.of(decision, 0, Clock.now())))
+}
+
+fn AuditFile.write_change(edit self, seen: Standing, decision: Decision) -> Audit.amend {
+  log = @begin_turn()
+  if @known.find(decision.vehicle.id) != seen { return :changed_elsewhere }
+
+  :written(@finish_turn(log, Entry.of(decision, seen.paid, Clock.now())))
+}
+
+fn AuditFile.finish_turn(edit self, take log: io.Appender, take entry: Entry) -> Entry {
   _ = @known.sums_with(entry)  // A fare that the total can't hold isn't written.
   store(edit log, entry)
   @known.add(entry)
   @bookmark = log.into_bookmark()
-  :written(entry)
+  entry
 }
 
 fn store(edit log: io.Appender, entry: Entry) {

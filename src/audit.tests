@@ -16,6 +16,18 @@ fn charge(id: classes.Code, code: Str) -> Entry {
   entry
 }
 
+fn waived(id: classes.Code) -> Decision { Decision.waiver(vehicle(id, "CAR", 2), :unpaid) }
+
+fn raised(id: classes.Code, code: Str) -> Decision {
+  Decision.new(vehicle(id, "CAR", 2), class(code), none)
+}
+
+fn change(decision: Decision) -> Entry {
+  :charged(seen) = Audit.find(decision.vehicle.id) else panic("the vehicle has a line")
+  :written(entry) = Audit.amend(seen, decision) else panic("the line wasn't written")
+  entry
+}
+
 const first_car = Standing {
   vehicle: "1",
   axles: 2,
@@ -52,11 +64,58 @@ test "the total follows an edit to the file" with Audit = AuditFile.open(path) {
   expect Audit.summarize() == :summary(Summary { vehicles: 1, total: 2 })
 }
 
+test "each change adds a line with the money that moved, which survives a power cut"
+    with Audit = AuditFile.open(path) {
+  _ = charge("1", "CAR")
+  for decision in [raised("1", "BUS"), waived("1"), raised("1", "CARTR")] { _ = change(decision) }
+  Disk.restart(each(0..10))
+  expect fixtures.without_times(io.read_text(path))
+    == ["1,2,CAR,CAR,,3.00", "1,2,CAR,BUS,,3.00", "1,2,CAR,,unpaid,-6.00", "1,2,CAR,CARTR,,4.50"]
+  expect Audit.summarize() == :summary(Summary { vehicles: 1, total: 4.5 })
+}
+
+test "nothing is written if another console has changed the vehicle, even if it changed it back"
+    with Audit = AuditFile.open(path) {
+  _ = charge("1", "CAR")
+  with Audit = AuditFile.open(path) {
+    _ = change(waived("1"))
+    if each(true, false) { _ = change(raised("1", "CAR")) }
+  }
+
+  before = io.read_text(path)
+  expect Audit.amend(first_car, waived("1")) == :changed_elsewhere
+  expect io.read_text(path) == before
+}
+
+test "nothing is given back on the strength of a fare that has since been edited"
+    with Audit = AuditFile.open(path) {
+  _ = charge("1", "CAR")
+  io.save(path, io.read(path).replace(",3.00", ",2.00"))
+  expect Audit.amend(first_car, waived("1")) == :changed_elsewhere
+  expect change(waived("1")).fare == -2
+}
+
+test "another vehicle's line doesn't hold up a change" with Audit = AuditFile.open(path) {
+  _ = charge("1", "CAR")
+  _ = with Audit = AuditFile.open(path) { charge("2", "CAR") }
+  expect Audit.amend(first_car, waived("1")) is :written(_)
+}
+
+test "with no id, the vehicle on the last line is found, whoever wrote that"
+    with Audit = AuditFile.open(path) {
+  expect Audit.find(none) == :not_charged
+  for id in ["1", "2"] { _ = charge(classes.Code(id), "CAR") }
+  expect Audit.find(none) is :charged(Standing { vehicle: "2", .. })
+  _ = with Audit = AuditFile.open(path) { change(waived("1")) }
+  expect Audit.find(none) is :charged(Standing { vehicle: "1", lines: 2, .. })
+}
+
 // Checks that every operation fails, however often it's tried.
 fn expect_refused(error: AuditError) {
   for _ in 0..2 {
     expect Audit.find("1") == :failed("{error}")
     expect Audit.append(confirmed("1", "CAR")) == :failed("{error}")
+    expect Audit.amend(first_car, waived("1")) == :failed("{error}")
     expect Audit.summarize() == :failed("{error}")
   }
 }
@@ -114,6 +173,14 @@ test "a fare that the total can't hold isn't written" with Audit = AuditFile.ope
   dear = classes.Class { ..class("CAR"), fare: Money.units(Int.max_value()) }
   expect Audit.append(Decision.new(vehicle("2", "CAR", 2), dear, none))
     == :failed("the shift total is too large to count")
+  expect io.read_text(path) == ledger.header() + line
+}
+
+test "a change that couldn't be written doesn't count" with Audit = AuditFile.open(path) {
+  line = charge("1", "CAR").line()
+  Fs.free_bytes = each(0, 10, 44)
+  expect Audit.amend(first_car, waived("1")) is :failed(_)
+  expect Audit.find("1") == :charged(first_car)
   expect io.read_text(path) == ledger.header() + line
 }
 

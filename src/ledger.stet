@@ -19,8 +19,9 @@ pub data Entry {
 
 pub Entry is csv.Csv { is_saved = true }
 
-pub fn Entry.of(decision: Decision, time: Moment) -> Entry {
-  claim result.records(decision) and result.time == time
+// The line for a vehicle that has already paid `paid`, which is 0 if it's the first.
+pub fn Entry.of(decision: Decision, paid: Money, time: Moment) -> Entry {
+  claim result.records(decision, paid) and result.time == time
 
   Entry {
     time,
@@ -29,17 +30,17 @@ pub fn Entry.of(decision: Decision, time: Moment) -> Entry {
     sensed: decision.vehicle.sensed.code,
     charged: decision.charged?.code,
     reason: decision.reason,
-    fare: decision.fare(),
+    fare: decision.fare() - paid,
   }
 }
 
-pub spec fn Entry.records(self, decision: Decision) -> Bool {
+pub spec fn Entry.records(self, decision: Decision, paid: Money) -> Bool {
   @vehicle == decision.vehicle.id
     and @axles == decision.vehicle.axles
     and @sensed == decision.vehicle.sensed.code
     and @charged == decision.charged?.code
     and @reason == decision.reason
-    and @fare == decision.fare()
+    and paid + @fare == decision.fare()
 }
 
 pub fn header() -> Text { csv.column_names<Entry>().join(",") + "\n" }

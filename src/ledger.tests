@@ -18,7 +18,7 @@ fn entry_for(id: Code, fare: Money) -> Entry {
 test "a line keeps the sensed class beside the charged one" {
   decision = Decision.new(vehicle("17", "BUS", 2), class("CAR"), :height_misread)
   expect header() == first_line
-  expect Entry.of(decision, Moment.epoch()).line()
+  expect Entry.of(decision, 0, Moment.epoch()).line()
     == "1970-01-01T00:00:00.000Z,17,2,BUS,CAR,height_misread,3.00\n"
 }
 

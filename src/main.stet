@@ -13,7 +13,7 @@ import ./terminal_console { TerminalConsole }
 // There's no way to a charge, or to a new audit line, around the functions that keep the rules.
 claim never uses Audit.append except [booth.serve]
 claim never uses io.Appender.add except [audit.store, audit.load]
-claim never uses audit.store except [audit.AuditFile.append]
+claim never uses audit.store except [audit.AuditFile.append, audit.AuditFile.amend]
 
 // Nothing else changes a file.
 claim never uses files except [
