@@ -4,25 +4,8 @@ import server/scenarios {
   CommandResult, power_loss, read_file, remove_file, run_command, set_disk_fault, start_command,
   wait, write_file,
 }
-import ./fixtures
 import ./ledger
-
-const arguments: Str = "--classes classes.csv --sensors feed --audit shift.csv"
-
-const help: Str = "Press Enter to confirm, or type a class code. Commands: /total, /waive, /quit"
-
-fn with_feed(feed: Str, scene: fn()) {
-  scenarios.run(
-    main,
-    autostart: false,
-    files: [("classes.csv", fixtures.classes_csv), ("feed", feed)],
-    scene,
-  )
-}
-
-fn audited() -> List<Text> {
-  fixtures.without_times(read_file("shift.csv") else panic("the audit file exists"))
-}
+import ./scenes { arguments, audited, help, totals, with_feed, write_audit }
 
 test "a shift through a pipe" with scenarios {
   with_feed("1 CAR 2\n\n2 TRUCK 3\n", () => {
@@ -180,12 +163,6 @@ test "a corrected vehicle can be repeated, and an id in another case is another 
   })
 }
 
-// Starts the audit file with these lines, which are given without their times.
-fn write_audit(lines: [Str]) {
-  timed = lines.map(line => "2027-01-06T10:08:45.701414Z,{line}\n")
-  write_file("shift.csv", "time,vehicle,axles,sensed,charged,reason,fare\n{timed.join("")}")
-}
-
 test "a repeat shows the sum of its lines and its latest class, and is counted once"
     with scenarios {
   with_feed("7 TRUCK 2\n7 CAR 2\n", () => {
@@ -243,10 +220,6 @@ test "the console doesn't start on a file that gives back more than was paid" wi
       == refusal("can't use the audit file: vehicle 7's lines add up to less than nothing")
     expect audited().size == 3
   })
-}
-
-fn totals(outcome: CommandResult) -> List<Str> {
-  outcome.stdout.lines().filter_map(line => line.strip_prefix("Shift total: "))
 }
 
 test "the total is shown on request and at the end, and includes earlier runs" with scenarios {
