@@ -1,7 +1,7 @@
 // What the attendant is asked and shown.
 import printf
 import ./audit { Summary }
-import ./classes { Class, Code }
+import ./classes { Class, Code, Fare, Money }
 import ./ledger { Entry, Standing }
 import ./pipe { Leftover }
 import ./rules { Decision, Purpose, Reason, Vehicle }
@@ -11,17 +11,20 @@ pub port Attendant {
   // Drops the lines that are waiting to be read, which can't be about a vehicle that's just come.
   drop_typed_lines() within forever -> dropped | stopped(Stop)
 
-  ask_class(vehicle: Vehicle) within forever -> typed(Text) | stopped(Stop)
+  ask_class(vehicle: Vehicle, stage: Stage) within forever -> typed(Text) | stopped(Stop)
 
   ask_reason(purpose: Purpose) within forever -> chosen(Reason) | back | stopped(Stop)
     guarded claim if result is :chosen(reason) { reason.purpose == purpose }
 
-  confirm(decision: Decision) within forever -> yes | no | stopped(Stop)
+  confirm(decision: Decision, stage: Stage) within forever -> yes | no | stopped(Stop)
 
   // Waits for a line while the lane is empty. It's canceled when a vehicle arrives.
   listen() within forever -> typed(Text) | stopped(Stop)
   show(notice: Notice)
 }
+
+// Whether a question is about a vehicle that's waiting, or one that has been reopened.
+pub type Stage = arrival | fix
 
 // Why the console stops before the sensors do. Only `closed` is the attendant's own choice.
 pub type Stop =
@@ -54,6 +57,12 @@ pub type Notice =
   | not_corrected
   | charged(Entry)
   | already_charged(Standing)
+  | no_such_vehicle
+  | sensed_class_gone(Standing)
+  | reopened(Standing)
+  | changed(entry: Entry, new_fare: Fare)
+  | unchanged(vehicle: Code)
+  | changed_elsewhere(vehicle: Code)
   | left_waiting(Leftover)
   | total(Summary)
   | help
@@ -77,21 +86,49 @@ pub Notice is Shown {
         "Vehicle {vehicle} was already waived"
       :already_charged(Standing { vehicle, sensed, charged: some(charged), paid, .. }) =>
         "Vehicle {vehicle} was already charged {paid} as {charged_class(charged, sensed)}"
+      :no_such_vehicle => "No such vehicle in this shift."
+      :sensed_class_gone(Standing { vehicle, sensed, .. }) =>
+        "Can't fix vehicle {vehicle}: {sensed} isn't in the lane's table."
+      :reopened(Standing { vehicle, axles, sensed, charged, paid, .. }) => {
+        state = if charged is some(class) { "paid {paid} as {class}" } else { "waived" }
+        "Fixing vehicle {vehicle}: sensed {sensed}, {axles.with_noun("axle", "axles")}, {state}"
+      }
+      :changed(Entry { vehicle, charged: none, fare, .. }, _) =>
+        "Waived vehicle {vehicle}{money_to_move(fare)}"
+      :changed(Entry { vehicle, charged: some(class), fare, .. }, new_fare) =>
+        "Changed vehicle {vehicle} to {new_fare} as {class}{money_to_move(fare)}"
+      :unchanged(vehicle) => "Vehicle {vehicle} is unchanged."
+      :changed_elsewhere(vehicle) => "Vehicle {vehicle} was changed at another console."
       :left_waiting(Leftover { line, is_cut_short }) =>
         "LEFT WAITING: {as_written(line)}{if is_cut_short { " (cut short)" } else { "" }}"
       :total(Summary { vehicles, waived, total }) => {
         apart = if waived > 0 { ", {waived.with_commas()} waived" } else { "" }
         "Shift total: {total} from {vehicles.with_noun("vehicle", "vehicles")}{apart}"
       }
-      :help => "Press Enter to confirm, or type a class code. Commands: /total, /waive, /quit"
+      :help => "Press Enter to confirm, or type a class code. Commands: /total, /fix, /waive, /quit"
     }
   }
 }
 
-pub fn confirmation_question(decision: Decision) -> Text {
+pub fn class_question(vehicle: Vehicle, stage: Stage) -> Text {
+  match stage {
+    :arrival => "Class [{vehicle.sensed.code}]:"
+    :fix => "New class [Enter to leave it]:"
+  }
+}
+
+pub fn confirmation_question(decision: Decision, stage: Stage) -> Text {
   Vehicle { id, sensed, .. } = decision.vehicle
   class = decision.charged else return "Waive the fare of vehicle {id}?"
-  "Charge {class.fare} as {describe(class)} instead of {sensed.fare} as {sensed.code}?"
+  match stage {
+    :arrival =>
+      "Charge {class.fare} as {describe(class)} instead of {sensed.fare} as {sensed.code}?"
+    :fix => "Change vehicle {id} to {class.fare} as {describe(class)}?"
+  }
+}
+
+fn money_to_move(due: Money) -> Text {
+  if due > 0 { ". Collect {due}" } else if due < 0 { ". Give back {due.abs()}" } else { "" }
 }
 
 fn describe(class: Class) -> Text { "{class.code} ({printf.replace_control_chars(class.name)})" }

@@ -7,9 +7,10 @@ import ./ledger { Standing }
 import ./questions
 import ./rules { Decision, Vehicle }
 
-// `charged` includes a waiver. `reused_id` means that the vehicle wasn't charged, since its id is
-// on another reading's line.
-pub type Outcome = charged | reused_id(Standing)
+pub type Outcome =
+  | charged                    // This includes a waiver.
+  | reused_id(Standing)        // It wasn't charged, since its id is on another reading's line.
+  | put_off(id_to_fix: Text?)  // The attendant typed /fix, so it has to be served again after that.
 
 pub fn serve(lane: ClassTable, vehicle: Vehicle) -> Outcome {
   // The attendant sees the reading before they're asked about it.
@@ -45,6 +46,7 @@ pub fn serve(lane: ClassTable, vehicle: Vehicle) -> Outcome {
       :reused_id(earlier) => not earlier.has_reading(vehicle)
         and (Audit.find(vehicle.id) returned :charged(earlier)
           or Audit.append returned :already_charged(earlier))
+      :put_off(_) => Audit.append never called
     }
   }
 
@@ -64,7 +66,7 @@ pub fn serve(lane: ClassTable, vehicle: Vehicle) -> Outcome {
   }
 
   match Audit.find(vehicle.id) {
-    :not_charged => charge(decide(lane, vehicle))
+    :not_charged => ask_and_charge(lane, vehicle)
     :charged(earlier) => accept_repeat(vehicle, earlier)
     :failed(problem) => fail Stop.audit_failed(problem)
     :timed_out | :canceled | :malformed => fail Stop.interrupted
@@ -103,17 +105,20 @@ spec fn is_settled() -> Bool {
 }
 
 // Asks until the attendant has settled on a class that may be charged, or on a waiver.
-fn decide(lane: ClassTable, vehicle: Vehicle) -> Decision {
+fn ask_and_charge(lane: ClassTable, vehicle: Vehicle) -> Outcome {
   questions.announce(:arrived(vehicle))
   loop {
-    justified = match questions.ask_class(lane, vehicle) else continue {
+    justified = match questions.ask_class(lane, vehicle, :arrival) else continue {
       :enter => questions.justify(vehicle, vehicle.sensed)
       :class(class) => questions.justify(vehicle, class)
       :request(:waive) => questions.justify_waiver(vehicle)
+      :request(:fix(id)) => return :put_off(id)
     }
 
     decision = justified else continue
-    if not decision.is_correction() or questions.confirm(decision) { return decision }
+    if not decision.is_correction() or questions.confirm(decision, :arrival) {
+      return charge(decision)
+    }
   }
 }
 

@@ -8,9 +8,17 @@ type FakeAttendant { shown: List<Text> = [] }
 
 FakeAttendant is Attendant {
   fn drop_typed_lines(self) -> Attendant.drop_typed_lines { :dropped }
-  fn ask_class(self, _vehicle: Vehicle) -> Attendant.ask_class { :stopped(:closed) }
+
+  fn ask_class(self, _vehicle: Vehicle, _stage: attendant.Stage) -> Attendant.ask_class {
+    :stopped(:closed)
+  }
+
   fn ask_reason(self, _purpose: rules.Purpose) -> Attendant.ask_reason { :stopped(:closed) }
-  fn confirm(self, _decision: Decision) -> Attendant.confirm { :stopped(:closed) }
+
+  fn confirm(self, _decision: Decision, _stage: attendant.Stage) -> Attendant.confirm {
+    :stopped(:closed)
+  }
+
   fn listen(self) -> Attendant.listen { :stopped(:closed) }
   fn show(edit self, notice: attendant.Notice) { @shown.push("{notice}") }
 }

@@ -4,12 +4,13 @@ import ./audit { Audit }
 
 pub table Command | word: Str {
   total           | "/total"
+  fix             | "/fix"
   waive           | "/waive"
   quit            | "/quit"
 }
 
 // A command whose effect depends on the question that it was typed at.
-pub type Request = waive
+pub type Request = fix(id: Text?) | waive
 
 pub fn is_command(typed: Str) -> Bool { typed.trim().starts_with("/") }
 
@@ -22,10 +23,13 @@ pub fn starting_with(prefix: Str) -> List<Command> {
 
 // A command may be shortened, as a class code may. Anything else shows the help.
 pub fn run(typed: Str) -> Request? {
-  match starting_with(typed.trim()) {
-    [:total] => show_total()
-    [:waive] => return :waive
-    [:quit] => fail Stop.closed
+  words = typed.words().list()
+  match (starting_with(words[0]), words[1..]) {
+    ([:total], []) => show_total()
+    ([:fix], []) => return :fix(none)
+    ([:fix], [id]) => return :fix(id)
+    ([:waive], []) => return :waive
+    ([:quit], []) => fail Stop.closed
     else => Attendant.show(:help)
   }
 

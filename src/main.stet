@@ -7,11 +7,13 @@ import ./audit { Audit, AuditFile }
 import ./booth
 import ./classes { ClassTable }
 import ./feed { Feed }
+import ./fix
 import ./shift
 import ./terminal_console { TerminalConsole }
 
 // There's no way to a charge, or to a new audit line, around the functions that keep the rules.
 claim never uses Audit.append except [booth.serve]
+claim never uses Audit.amend except [fix.reopen]
 claim never uses io.Appender.add except [audit.store, audit.load]
 claim never uses audit.store except [audit.AuditFile.append, audit.AuditFile.amend]
 

@@ -1,13 +1,13 @@
 // Asks the attendant's questions in whole lines, which works through a pipe.
 import io
 import system
-import ./attendant { Attendant, Stop }
+import ./attendant { Attendant, Stage, Stop }
 import ./rules { Decision, Purpose, Vehicle }
 
-pub fn ask_class(vehicle: Vehicle) -> Attendant.ask_class {
+pub fn ask_class(vehicle: Vehicle, stage: Stage) -> Attendant.ask_class {
   claim if result is :typed(answer) { last read_line returned line and line == answer }
 
-  :typed(ask("Class [{vehicle.sensed.code}]:") catch why { return :stopped(why) })
+  :typed(ask(attendant.class_question(vehicle, stage)) catch why { return :stopped(why) })
 }
 
 pub fn ask_reason(purpose: Purpose) -> Attendant.ask_reason {
@@ -32,11 +32,11 @@ pub fn ask_reason(purpose: Purpose) -> Attendant.ask_reason {
 }
 
 // There's no default, so that an Enter that was pressed twice decides nothing.
-pub fn confirm(decision: Decision) -> Attendant.confirm {
+pub fn confirm(decision: Decision, stage: Stage) -> Attendant.confirm {
   claim (result is :yes) == (last read_line returned line and line.lower_ascii() is "y" | "yes")
 
   loop {
-    answer = ask("{attendant.confirmation_question(decision)} [y/n]") catch why {
+    answer = ask("{attendant.confirmation_question(decision, stage)} [y/n]") catch why {
       return :stopped(why)
     }
 

@@ -1,5 +1,5 @@
 // The questions that lead to a decision about a vehicle.
-import ./attendant { Attendant, Notice, Stop }
+import ./attendant { Attendant, Notice, Stage, Stop }
 import ./classes { Class, ClassTable }
 import ./commands { Request }
 import ./rules { Decision, Purpose, Reason, Vehicle }
@@ -17,8 +17,8 @@ pub fn announce(notice: Notice) {
 pub type Answer = enter | class(Class) | request(Request)
 
 // Returns none if the answer has been dealt with, and the question has to be asked again.
-pub fn ask_class(lane: ClassTable, vehicle: Vehicle) -> Answer? {
-  typed = match Attendant.ask_class(vehicle) {
+pub fn ask_class(lane: ClassTable, vehicle: Vehicle, stage: Stage) -> Answer? {
+  typed = match Attendant.ask_class(vehicle, stage) {
     :typed(line) => line
     :stopped(why) => fail why
     :timed_out | :canceled | :malformed => fail Stop.interrupted
@@ -66,8 +66,8 @@ fn ask_reason(purpose: Purpose) -> Reason? {
   }
 }
 
-pub fn confirm(decision: Decision) -> Bool {
-  match Attendant.confirm(decision) {
+pub fn confirm(decision: Decision, stage: Stage) -> Bool {
+  match Attendant.confirm(decision, stage) {
     :yes => true
     :no => {
       Attendant.show(:not_corrected)

@@ -6,7 +6,7 @@ import ./main as program
 pub const arguments: Str = "--classes classes.csv --sensors feed --audit shift.csv"
 
 pub const help: Str =
-  "Press Enter to confirm, or type a class code. Commands: /total, /waive, /quit"
+  "Press Enter to confirm, or type a class code. Commands: /total, /fix, /waive, /quit"
 
 pub fn with_feed(feed: Str, scene: fn()) {
   scenarios.run(

@@ -6,6 +6,9 @@ import ./booth
 import ./classes { ClassTable }
 import ./commands
 import ./feed { Feed, FeedResult }
+import ./fix
+import ./ledger { Standing }
+import ./rules { Vehicle }
 import ./sensors
 
 // Runs until the feed ends or the attendant closes the console, and returns how many readings
@@ -48,7 +51,7 @@ pub fn run(lane: ClassTable, edit feed: Feed) -> Int {
 
   // The feed forgets a line at its next read, so by then that line has been dealt with.
   claim never uses Feed.read except [next_line]
-  claim before next_line(_) {
+  claim before next_line(_, _) {
     not booth.serve failed _ and after next_line returned some(line) {
       line.trim().is_empty() or sensors.parse(lane, line) called
     }
@@ -56,7 +59,7 @@ pub fn run(lane: ClassTable, edit feed: Feed) -> Int {
 
   // Unless the feed has ended, what it still holds is listed, and nothing more is taken.
   claim last next_line returned none or list_left_waiting called
-  claim before next_line(_) { not list_left_waiting called and not next_line failed _ }
+  claim before next_line(_, _) { not list_left_waiting called and not next_line failed _ }
 
   // Every charge is for the latest reading, and is a waiver or one of the lane's classes.
   claim before Audit.append(decision) {
@@ -78,7 +81,7 @@ pub fn run(lane: ClassTable, edit feed: Feed) -> Int {
 
 fn serve_all(lane: ClassTable, edit feed: Feed, edit bad_readings: Int) {
   var line_number = 0
-  while next_line(edit feed) is some(line) {
+  while next_line(lane, edit feed) is some(line) {
     line_number += 1
     if line.trim().is_empty() { continue }
     vehicle = sensors.parse(lane, line) catch problem {
@@ -87,9 +90,20 @@ fn serve_all(lane: ClassTable, edit feed: Feed, edit bad_readings: Int) {
       continue
     }
 
-    if booth.serve(lane, vehicle) is :reused_id(earlier) {
+    if serve_between_fixes(lane, vehicle) is some(earlier) {
       Attendant.show(:reused_id(line_number, earlier))
       bad_readings += 1
+    }
+  }
+}
+
+// If the vehicle can't be charged for its id, this returns the vehicle that has that id.
+fn serve_between_fixes(lane: ClassTable, vehicle: Vehicle) -> Standing? {
+  loop {
+    match booth.serve(lane, vehicle) {
+      :charged => return none
+      :reused_id(earlier) => return earlier
+      :put_off(id) => fix.reopen(lane, id)
     }
   }
 }
@@ -105,7 +119,7 @@ fn list_left_waiting(edit feed: Feed) {
 const quiet_time = 100ms
 
 // Returns none when the feed ends. While the lane is empty, it runs the attendant's commands.
-fn next_line(edit feed: Feed) -> List<u8>? {
+fn next_line(lane: ClassTable, edit feed: Feed) -> List<u8>? {
   // It skips no line.
   claim before Feed.read(_) { not Feed.read returned :line(_) }
   claim if succeeds {
@@ -122,18 +136,18 @@ fn next_line(edit feed: Feed) -> List<u8>? {
       :line(line) => return line
       :ended => return none
       :failed(problem) => fail Stop.sensors_failed(problem)
-      :not_yet => heard = wait_in_empty_lane(edit feed)
+      :not_yet => heard = wait_in_empty_lane(lane, edit feed)
     }
   }
 }
 
 // Waits until the sensors or the attendant say something.
-fn wait_in_empty_lane(edit feed: Feed) -> FeedResult {
+fn wait_in_empty_lane(lane: ClassTable, edit feed: Feed) -> FeedResult {
   if tasks.is_canceled() { fail Stop.interrupted }
   Attendant.show(:waiting)
   (heard, answer) = tasks.race(() => feed.read(), () => Attendant.listen())
   match answer {
-    :typed(typed) => if commands.is_command(typed) { run_in_empty_lane(typed) }
+    :typed(typed) => if commands.is_command(typed) { run_in_empty_lane(lane, typed) }
     :stopped(why) => fail why
     :canceled => {}
     :timed_out | :malformed => fail Stop.interrupted
@@ -142,8 +156,9 @@ fn wait_in_empty_lane(edit feed: Feed) -> FeedResult {
   heard
 }
 
-fn run_in_empty_lane(typed: Str) {
+fn run_in_empty_lane(lane: ClassTable, typed: Str) {
   match commands.run(typed) else return {
+    :fix(id) => fix.reopen(lane, id)
     :waive => Attendant.show(:help)
   }
 }

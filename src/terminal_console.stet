@@ -7,7 +7,7 @@ import tasks
 import terminal
 import extra/prompt
 import extra/term_ui
-import ./attendant { Attendant, Notice, Stop }
+import ./attendant { Attendant, Notice, Stage, Stop }
 import ./classes { ClassTable }
 import ./commands
 import ./plain_console
@@ -36,13 +36,13 @@ pub TerminalConsole is Attendant {
     }
   }
 
-  fn ask_class(self, vehicle: Vehicle) -> Attendant.ask_class {
+  fn ask_class(self, vehicle: Vehicle, stage: Stage) -> Attendant.ask_class {
     claim if result is :typed(line) {
       prompt.Input.read returned :text(line)
-        or plain_console.ask_class(vehicle) returned :typed(line)
+        or plain_console.ask_class(vehicle, stage) returned :typed(line)
     }
 
-    var input = prompt.Input.new("Class [{vehicle.sensed.code}]: ", [])
+    var input = prompt.Input.new("{attendant.class_question(vehicle, stage)} ", [])
     input.drops_stray_enter = true  // A second Enter after a command mustn't charge the vehicle.
     answer = on_terminal(screen => with screen_io.ScreenIo = screen {
       input.read(complete: typed => completions(@lane, typed))
@@ -50,7 +50,7 @@ pub TerminalConsole is Attendant {
       return :stopped(why)
     }
 
-    match answer else return plain_console.ask_class(vehicle) {
+    match answer else return plain_console.ask_class(vehicle, stage) {
       :text(typed) => :typed(typed)
       :interrupted | :eof => :stopped(:closed)
     }
@@ -73,20 +73,20 @@ pub TerminalConsole is Attendant {
     answer else plain_console.ask_reason(purpose)
   }
 
-  fn confirm(self, decision: Decision) -> Attendant.confirm {
+  fn confirm(self, decision: Decision, stage: Stage) -> Attendant.confirm {
     claim if result is :yes {
-      prompt.confirm returned true or plain_console.confirm(decision) returned :yes
+      prompt.confirm returned true or plain_console.confirm(decision, stage) returned :yes
     }
 
     claim before prompt.confirm(_, default) { default is none }
 
     answer = on_terminal(screen => with screen_io.ScreenIo = screen {
-      prompt.confirm(attendant.confirmation_question(decision), default: none)
+      prompt.confirm(attendant.confirmation_question(decision, stage), default: none)
     }) catch why {
       return :stopped(why)
     }
 
-    if answer else return plain_console.confirm(decision) { :yes } else { :no }
+    if answer else return plain_console.confirm(decision, stage) { :yes } else { :no }
   }
 
   // This leaves the editing to the terminal, which keeps a half-typed command if a vehicle arrives.

@@ -1,0 +1,223 @@
+// These tests run the real main on a simulated machine.
+import server/scenarios { run_command, write_file }
+import ./scenes { arguments, audited, help, with_feed, write_audit }
+
+const lower_class_menu: Str = """
+    1. Height misread (roof load, aerial)
+    2. Axles miscounted
+    3. Two vehicles sensed as one
+    4. Permit or exemption shown
+    5. Supervisor's instruction
+  Reason [1-5, or Enter to go back]:
+  """
+
+const waiver_menu: Str = """
+    1. No vehicle there
+    2. Driver didn't pay
+    3. Emergency vehicle
+  Reason [1-3, or Enter to go back]:
+  """
+
+// Runs a console that has to end normally.
+fn output_for(answers: Str) -> Text {
+  outcome = run_command(arguments, input: answers)
+  expect outcome.exit_code == 0 and outcome.stderr == ""
+  outcome.stdout
+}
+
+test "a wrong charge is put right, and can be changed again after a restart" with scenarios {
+  with_feed("7 TRUCK 2\n8 CAR 2\n9 BUS 2\n", () => {
+    expect output_for("\n/fix\ncar\n1\ny\n\n/quit\n") == """
+      {help}
+      Vehicle 7: sensed TRUCK (Rigid truck), 2 axles, fare 9.00
+      Class [TRUCK]:
+      Charged 9.00: vehicle 7 as TRUCK
+      Vehicle 8: sensed CAR (Car), 2 axles, fare 3.00
+      Class [CAR]:
+      Fixing vehicle 7: sensed TRUCK, 2 axles, paid 9.00 as TRUCK
+      New class [Enter to leave it]:
+      {lower_class_menu}
+      Change vehicle 7 to 3.00 as CAR (Car)? [y/n]
+      Changed vehicle 7 to 3.00 as CAR. Give back 6.00
+      Vehicle 8: sensed CAR (Car), 2 axles, fare 3.00
+      Class [CAR]:
+      Charged 3.00: vehicle 8 as CAR
+      Vehicle 9: sensed BUS (Bus or coach), 2 axles, fare 6.00
+      Class [BUS]:
+      Shift total: 6.00 from 2 vehicles
+
+      """
+    expect audited()
+      == ["7,2,TRUCK,TRUCK,,9.00", "7,2,TRUCK,CAR,height_misread,-6.00", "8,2,CAR,CAR,,3.00"]
+
+    expect output_for("/fix 7\nbus\n4\ny\n/f\n/total\ntruck\ny\n\n") == """
+      {help}
+      Vehicle 7 was already charged 3.00 as CAR, sensed TRUCK
+      Vehicle 8 was already charged 3.00 as CAR
+      Vehicle 9: sensed BUS (Bus or coach), 2 axles, fare 6.00
+      Class [BUS]:
+      Fixing vehicle 7: sensed TRUCK, 2 axles, paid 3.00 as CAR
+      New class [Enter to leave it]:
+      {lower_class_menu}
+      Change vehicle 7 to 6.00 as BUS (Bus or coach)? [y/n]
+      Changed vehicle 7 to 6.00 as BUS. Collect 3.00
+      Vehicle 9: sensed BUS (Bus or coach), 2 axles, fare 6.00
+      Class [BUS]:
+      Fixing vehicle 7: sensed TRUCK, 2 axles, paid 6.00 as BUS
+      New class [Enter to leave it]:
+      Shift total: 9.00 from 2 vehicles
+      New class [Enter to leave it]:
+      Change vehicle 7 to 9.00 as TRUCK (Rigid truck)? [y/n]
+      Changed vehicle 7 to 9.00 as TRUCK. Collect 3.00
+      Vehicle 9: sensed BUS (Bus or coach), 2 axles, fare 6.00
+      Class [BUS]:
+      Charged 6.00: vehicle 9 as BUS
+      Shift total: 18.00 from 3 vehicles
+
+      """
+    expect audited()[3..]
+      == ["7,2,TRUCK,BUS,permit,3.00", "7,2,TRUCK,TRUCK,,3.00", "9,2,BUS,BUS,,6.00"]
+  })
+}
+
+test "a fix that's refused, dropped or left as it was writes nothing" with scenarios {
+  with_feed("1 HEAVY 6\n2 CAR 2\n", () => {
+    expect output_for(
+      "/fix\n\n/fix 2\n/waive 1\n/fix 1\ncar\n/fix\n/waive\n2\nn\nheavy\n/fix\n\n\n"
+    ) == """
+      {help}
+      Vehicle 1: sensed HEAVY (Articulated truck), 6 axles, fare 14.00
+      Class [HEAVY]:
+      No such vehicle in this shift.
+      Vehicle 1: sensed HEAVY (Articulated truck), 6 axles, fare 14.00
+      Class [HEAVY]:
+      Charged 14.00: vehicle 1 as HEAVY
+      Vehicle 2: sensed CAR (Car), 2 axles, fare 3.00
+      Class [CAR]:
+      No such vehicle in this shift.
+      Vehicle 2: sensed CAR (Car), 2 axles, fare 3.00
+      Class [CAR]:
+      {help}
+      Class [CAR]:
+      Fixing vehicle 1: sensed HEAVY, 6 axles, paid 14.00 as HEAVY
+      New class [Enter to leave it]:
+      Refused: CAR allows at most 2 axles, and the sensors measured 6.
+      New class [Enter to leave it]:
+      {help}
+      New class [Enter to leave it]:
+      {waiver_menu}
+      Waive the fare of vehicle 1? [y/n]
+      Correction dropped. Nothing has been charged.
+      New class [Enter to leave it]:
+      Vehicle 1 is unchanged.
+      Vehicle 2: sensed CAR (Car), 2 axles, fare 3.00
+      Class [CAR]:
+      Fixing vehicle 1: sensed HEAVY, 6 axles, paid 14.00 as HEAVY
+      New class [Enter to leave it]:
+      Vehicle 1 is unchanged.
+      Vehicle 2: sensed CAR (Car), 2 axles, fare 3.00
+      Class [CAR]:
+      Charged 3.00: vehicle 2 as CAR
+      Shift total: 17.00 from 2 vehicles
+
+      """
+    expect audited() == ["1,6,HEAVY,HEAVY,,14.00", "2,2,CAR,CAR,,3.00"]
+  })
+}
+
+test "a fare is waived before or after it's charged, and a waived vehicle can be fixed"
+    with scenarios {
+  with_feed("1 HEAVY 6\n2 TRUCK 2\n3 CAR 2\n4 BUS 2\n", () => {
+    expect output_for("/waive\n\n/w\n1\ny\n\n/fix\n/waive\n2\ny\n\n") == """
+      {help}
+      Vehicle 1: sensed HEAVY (Articulated truck), 6 axles, fare 14.00
+      Class [HEAVY]:
+      {waiver_menu}
+      Correction dropped. Nothing has been charged.
+      Class [HEAVY]:
+      {waiver_menu}
+      Waive the fare of vehicle 1? [y/n]
+      Waived vehicle 1
+      Vehicle 2: sensed TRUCK (Rigid truck), 2 axles, fare 9.00
+      Class [TRUCK]:
+      Charged 9.00: vehicle 2 as TRUCK
+      Vehicle 3: sensed CAR (Car), 2 axles, fare 3.00
+      Class [CAR]:
+      Fixing vehicle 2: sensed TRUCK, 2 axles, paid 9.00 as TRUCK
+      New class [Enter to leave it]:
+      {waiver_menu}
+      Waive the fare of vehicle 2? [y/n]
+      Waived vehicle 2. Give back 9.00
+      Vehicle 3: sensed CAR (Car), 2 axles, fare 3.00
+      Class [CAR]:
+      Charged 3.00: vehicle 3 as CAR
+      Vehicle 4: sensed BUS (Bus or coach), 2 axles, fare 6.00
+      Class [BUS]:
+      Shift total: 3.00 from 1 vehicle, 2 waived
+
+      """
+    expect audited() == [
+      "1,6,HEAVY,,no_vehicle,0.00", "2,2,TRUCK,TRUCK,,9.00", "2,2,TRUCK,,unpaid,-9.00",
+      "3,2,CAR,CAR,,3.00",
+    ]
+
+    expect output_for("/fix 2\n/waive\n/fix 2\ncar\n5\ny\n/fix 1\ncar\nheavy\n") == """
+      {help}
+      Vehicle 1 was already waived
+      Vehicle 2 was already waived
+      Vehicle 3 was already charged 3.00 as CAR
+      Vehicle 4: sensed BUS (Bus or coach), 2 axles, fare 6.00
+      Class [BUS]:
+      Fixing vehicle 2: sensed TRUCK, 2 axles, waived
+      New class [Enter to leave it]:
+      Vehicle 2 is unchanged.
+      Vehicle 4: sensed BUS (Bus or coach), 2 axles, fare 6.00
+      Class [BUS]:
+      Fixing vehicle 2: sensed TRUCK, 2 axles, waived
+      New class [Enter to leave it]:
+      {lower_class_menu}
+      Change vehicle 2 to 3.00 as CAR (Car)? [y/n]
+      Changed vehicle 2 to 3.00 as CAR. Collect 3.00
+      Vehicle 4: sensed BUS (Bus or coach), 2 axles, fare 6.00
+      Class [BUS]:
+      Fixing vehicle 1: sensed HEAVY, 6 axles, waived
+      New class [Enter to leave it]:
+      Refused: CAR allows at most 2 axles, and the sensors measured 6.
+      New class [Enter to leave it]:
+      Change vehicle 1 to 14.00 as HEAVY (Articulated truck)? [y/n]
+      Shift total: 6.00 from 2 vehicles, 1 waived
+
+      """
+    expect audited()[4..] == ["2,2,TRUCK,CAR,supervisor,3.00"]
+  })
+}
+
+test "a fix goes by today's table, and by what the vehicle really paid" with scenarios {
+  with_feed("7 CAR 2\n", () => {
+    write_file("classes.csv", "code,name,max_axles,fare\nCAR,Car,2,3.00\nVAN,Van,2,3.00\n")
+    write_audit(["4,2,BUS,BUS,,6.00", "5,2,CAR,CAR,,3.00", "6,2,CAR,CAR,,2.50"])
+    expect output_for("/fix 4\n/fix 5\nvan\ny\n/fix 6\nvan\ny\n/quit\n") == """
+      {help}
+      Vehicle 7: sensed CAR (Car), 2 axles, fare 3.00
+      Class [CAR]:
+      Can't fix vehicle 4: BUS isn't in the lane's table.
+      Vehicle 7: sensed CAR (Car), 2 axles, fare 3.00
+      Class [CAR]:
+      Fixing vehicle 5: sensed CAR, 2 axles, paid 3.00 as CAR
+      New class [Enter to leave it]:
+      Change vehicle 5 to 3.00 as VAN (Van)? [y/n]
+      Changed vehicle 5 to 3.00 as VAN
+      Vehicle 7: sensed CAR (Car), 2 axles, fare 3.00
+      Class [CAR]:
+      Fixing vehicle 6: sensed CAR, 2 axles, paid 2.50 as CAR
+      New class [Enter to leave it]:
+      Change vehicle 6 to 3.00 as VAN (Van)? [y/n]
+      Changed vehicle 6 to 3.00 as VAN. Collect 0.50
+      Vehicle 7: sensed CAR (Car), 2 axles, fare 3.00
+      Class [CAR]:
+      Shift total: 12.00 from 3 vehicles
+
+      """
+    expect audited()[3..] == ["5,2,CAR,VAN,,0.00", "6,2,CAR,VAN,,0.50"]
+  })
+}
