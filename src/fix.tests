@@ -1,6 +1,9 @@
 // These tests run the real main on a simulated machine.
-import server/scenarios { run_command, write_file }
-import ./scenes { arguments, audited, help, with_feed, write_audit }
+import tasks
+import server/scenarios {
+  HostProcess, power_loss, read_file, run_command, set_disk_fault, start_command, wait, write_file,
+}
+import ./scenes { arguments, audited, help, totals, with_feed, write_audit }
 
 const lower_class_menu: Str = """
     1. Height misread (roof load, aerial)
@@ -219,5 +222,132 @@ test "a fix goes by today's table, and by what the vehicle really paid" with sce
 
       """
     expect audited()[3..] == ["5,2,CAR,VAN,,0.00", "6,2,CAR,VAN,,0.50"]
+  })
+}
+
+test "/fix can be shortened, and takes one id, in its own case" with scenarios {
+  with_feed("9 CAR 2\n", () => {
+    write_audit(["a1,1,Car,Car,,3.00"])
+    fixing: Str = "Fixing vehicle a1: sensed Car, 1 axle, paid 3.00 as Car"
+    (typed, reply) = each(
+      (" /FI \t a1 ", fixing),
+      ("/fix A1", "No such vehicle in this shift."),
+      ("/fix a", "No such vehicle in this shift."),
+      ("/fix a1 a1", help),
+      ("/fixa1", help),
+      ("/ a1", help),
+    )
+    expect output_for("{typed}\n").lines()[3] == reply
+  })
+}
+
+test "the class that a vehicle has is recognized in either case" with scenarios {
+  with_feed("9 CAR 2\n", () => {
+    write_audit(["7,2,Car,Car,,3.00"])
+    expect output_for("/fix\nCAR\n").contains("Vehicle 7 is unchanged.\n")
+  })
+}
+
+test "a vehicle can be fixed if only its charged class has left the table" with scenarios {
+  with_feed("9 CAR 2\n", () => {
+    write_audit(["7,2,CAR,VAN,,4.00"])
+    expect output_for("/fix\ncar\ny\n").contains("to 3.00 as CAR. Give back 1.00\n")
+  })
+}
+
+// Runs the scene with vehicle 7 charged as a truck, and vehicle 8 waiting.
+fn with_truck_charged(scene: fn()) {
+  with_feed("8 CAR 2\n", () => {
+    write_audit(["7,2,TRUCK,TRUCK,,9.00"])
+    scene()
+  })
+}
+
+// Starts a console, and lets it take these answers.
+fn console_after(answers: Str) -> HostProcess {
+  console = start_command(arguments)
+  console.type_text(answers)
+  wait(1s)
+  console
+}
+
+test "/quit or the end of the input, at any question of a fix, writes nothing" with scenarios {
+  with_truck_charged(() => {
+    answers = each("", "/quit\n", "car\n", "car\n1\n", "heavy\n", "/waive\n", "/waive\n1\n")
+    expect output_for("/fix\n{answers}").ends_with("Shift total: 9.00 from 1 vehicle\n")
+    expect audited().size == 1
+  })
+}
+
+test "a fix of a vehicle that another console has changed says so, however it ends" with scenarios {
+  with_truck_charged(() => {
+    slow = console_after("/fix\n")
+    expect output_for("/fix\n/waive\n2\ny\n").contains("Waived vehicle 7. Give back 9.00\n")
+    slow.type_text(each("/waive\n2\ny\n", "car\n1\ny\n", "truck\n", "\n"))
+    wait(1s)
+    expect slow.stdout().contains("\nVehicle 7 was changed at another console.\nVehicle 8: ")
+    expect audited()[1..] == ["7,2,TRUCK,,unpaid,-9.00"]
+  })
+}
+
+test "two consoles that waive a vehicle at once give its fare back once" with scenarios {
+  with_truck_charged(() => {
+    outcomes =
+      simulate(only: [], () => tasks.map_index(2, _ => output_for("/fix\n/waive\n2\ny\n/quit\n")))
+    expect outcomes.sum(output => output.count("Give back 9.00")) == 1
+    expect audited()[1..] == ["7,2,TRUCK,,unpaid,-9.00"]
+  })
+}
+
+test "a waiting vehicle that another console charges during a fix comes back as a repeat"
+    with scenarios {
+  with_truck_charged(() => {
+    slow = console_after("/fix\n")
+    _ = output_for("\n")
+    slow.type_text("\n")
+    expect slow.wait_for_exit(1s) == 0
+    expect slow.stdout()
+      .contains("Vehicle 7 is unchanged.\nVehicle 8 was already charged 3.00 as CAR\n")
+  })
+}
+
+test "losing a change's line stops the console" with scenarios {
+  with_truck_charged(() => {
+    console = console_after("/fix\ncar\n1\ny\n")
+    write_audit(["7,2,TRUCK,TRUCK,,9.00"])
+    console.type_text(each("/fix\n", "/total\n", "\n"))
+    expect console.wait_for_exit(1s) == 3
+    expect console.stderr()
+      == "booth: can't use the audit file: it has lost vehicle 7's line. Put that back before you restart\n"
+    expect audited().size == 1
+  })
+}
+
+test "a full disk stops the console before a change is shown" with scenarios {
+  with_truck_charged(() => {
+    console = console_after(each("/fix\ncar\n1\n", "/fix\n/waive\n1\n"))
+    set_disk_fault(:full)
+    console.type_text("y\n")
+    expect console.wait_for_exit(1s) == 3
+    expect console.stdout().ends_with("[y/n]\n")
+    set_disk_fault(:ok)
+    expect audited().size == 1
+  })
+}
+
+test "whatever fails, a change that was shown is kept, and trying again gives nothing back twice"
+    with scenarios {
+  with_feed("7 TRUCK 2\n8 CAR 2\n", () => {
+    _ = output_for("\n")
+    answers = "/fix 7\ncar\n4\ny\n/quit\n"
+    outcome = simulate(() => run_command(arguments, input: answers))
+    power_loss()
+    if outcome.stdout.contains("Give back") {
+      expect scenarios.holds(read_file("shift.csv"), ",7,2,TRUCK,CAR,permit,-6.00\n")
+    }
+
+    expect totals(run_command(arguments, input: answers)) == ["3.00 from 1 vehicle"]
+    power_loss()
+    expect audited() == ["7,2,TRUCK,TRUCK,,9.00", "7,2,TRUCK,CAR,permit,-6.00"]
   })
 }

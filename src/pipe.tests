@@ -153,6 +153,13 @@ test "a line is listed as it was written, but for its line break and control cha
     ]
 }
 
+test "a vehicle that was put off for a fix is listed if the console stops during it" {
+  unread = "1 CAR 2\n2 CAR 2\n3 CAR 2\n".bytes
+  run = run_on(FakePipe { unread, read_size: 40, afterward: :silence }, "\n/fix\n/quit\n")
+  expect run.verdicts[3..]
+    == ["LEFT WAITING: 2 CAR 2", "LEFT WAITING: 3 CAR 2", "Shift total: 3.00 from 1 vehicle"]
+}
+
 // Enters /quit at the very moment that a vehicle arrives in the empty lane.
 type LeavingAttendant {}
 

@@ -145,3 +145,30 @@ test "a dumb terminal gets the plain questions" with scenarios {
     expect audited() == ["1,2,BUS,CAR,permit,3.00"]
   })
 }
+
+test "a fix has the same completion, menu and question" with scenarios {
+  at_terminal("7 TRUCK 2\n8 CAR 2\n", "", console => {
+    press(console, "\r", "Class [CAR]")
+    press(console, "/f\t", "Class [CAR]: /fix")
+    press(console, " 7\r", "Fixing vehicle 7")
+    press(console, "b\t", "New class [Enter to leave it]: BUS")
+    press(console, "\r", "Supervisor's instruction")
+    press(console, "\r", "Change vehicle 7 to 6.00 as BUS (Bus or coach)? [y/n]")
+    press(console, "y\r", "Changed vehicle 7 to 6.00 as BUS. Give back 3.00")
+    expect audited() == ["7,2,TRUCK,TRUCK,,9.00", "7,2,TRUCK,BUS,height_misread,-3.00"]
+  })
+}
+
+test "nothing that's typed ahead answers for a reopened vehicle, or for the one that's shown again" (
+  early: TypedAhead,
+) with scenarios {
+  at_terminal("1 CAR 2\n2 BUS 2\n", each("", "TERM=dumb"), console => {
+    ahead = "\r{early.map(keys => copy keys.typed).join("")}\r"
+    press(console, "\r", "Class [BUS]")
+    press(console, "/fix 9{ahead}", "No such vehicle")
+    press(console, "/fix{ahead}", "New class")
+    press(console, "truck\r", "[y/n]")
+    press(console, "y{ahead}", "Collect 6.00")
+    expect audited() == ["1,2,CAR,CAR,,3.00", "1,2,CAR,TRUCK,,6.00"]
+  })
+}
