@@ -188,8 +188,10 @@ type Id = a | b | c
 
 type Step =
   | charge(console: Bool, id: Id)
+  | change(console: Bool, id: Id)
   | total(console: Bool)
-  | delete_line(id: Id)
+  | delete_lines(id: Id)
+  | delete_last_line
   | move_away_or_back
 
 type Steps = List<Step> where it.size <= 16
@@ -199,20 +201,27 @@ fn cells_in(name: Path) -> List<List<Text>> {
   io.read_text(name).lines()[1..].map(line => line.split(',').map(cell => copy cell))
 }
 
+// Returns the vehicle of each line.
+fn ids_in(name: Path) -> List<Text> { cells_in(name).map(cells => copy cells[1]) }
+
+fn has_lost_any(ids: [Text], seen: [Text]) -> Bool {
+  seen.any(id => ids.count(other => other == id) < seen.count(other => other == id))
+}
+
 test "however the file is meddled with, no console charges twice, and each total is the file's" (
   steps: Steps,
 ) {
   var consoles = [AuditFile.open(path), AuditFile.open(path)]
-  var seen = [Set<Text>(), Set<Text>()], is_away = false
+  var seen = [List<Text>(), List<Text>()], is_away = false
   for step in steps {
     current: Path = if is_away { "moved.csv" } else { path }
     before = io.read_text(current)
-    in_file = Set.of(cells_in(current).map(cells => copy cells[1]))
+    in_file = ids_in(current)
     match step {
       :charge(console, id) => {
         at = if console { 1 } else { 0 }
         answer = consoles[at].append(confirmed(classes.Code(id.name), "CARTR"))
-        if is_away or not in_file.has_all(seen[at]) {
+        if is_away or has_lost_any(in_file, seen[at]) {
           expect answer is :failed(_) and io.read_text(current) == before
           continue
         }
@@ -223,25 +232,58 @@ test "however the file is meddled with, no console charges twice, and each total
           expect answer is :written(entry) and io.read_text(current) == before + entry.line()
         }
 
-        seen[at] = in_file
-        seen[at].add(id.name)
+        seen[at] = ids_in(current)
+      }
+      :change(console, id) => {
+        at = if console { 1 } else { 0 }
+        found = consoles[at].find(id.name)
+        if is_away or has_lost_any(in_file, seen[at]) {
+          expect found is :failed(_)
+          continue
+        }
+
+        expect (found is :charged(_)) == in_file.has(id.name)
+        if found is :charged(standing) {
+          code = classes.Code(id.name)
+          is_waived = in_file.count(other => other == code) % 2 == 0
+          (decision, due) = if is_waived {
+            (raised(code, "CARTR"), Money(4.5))
+          } else {
+            (waived(code), Money(-4.5))
+          }
+
+          expect consoles[at].amend(standing, decision) is :written(entry)
+            and entry.fare == due
+            and io.read_text(current) == before + entry.line()
+        }
+
+        seen[at] = ids_in(current)
       }
       :total(console) => {
         at = if console { 1 } else { 0 }
         answer = consoles[at].summarize()
-        if is_away or not in_file.has_all(seen[at]) {
+        if is_away or has_lost_any(in_file, seen[at]) {
           expect answer is :failed(_)
           continue
         }
 
         cents =
           cells_in(current).sum(cells => cells[6].replace(".", "").to_int() else panic("a fare"))
-        expect answer == :summary(Summary { vehicles: in_file.size, total: Money.units(cents) })
+        latest_class = Map.of(cells_in(current), cells => (copy cells[1], copy cells[4]))
+        expect answer == :summary(Summary {
+          vehicles: latest_class.count((_, code) => code != ""),
+          waived: latest_class.count((_, code) => code == ""),
+          total: Money.units(cents),
+        })
+
         seen[at] = in_file
       }
-      :delete_line(id) => {
+      :delete_lines(id) => {
         kept = before.lines().filter(line => not line.contains(",{id.name},"))
         io.save(current, kept.join("\n") + "\n")
+      }
+      :delete_last_line => if not in_file.is_empty() {
+        io.save(current, before.lines()[..in_file.size].join("\n") + "\n")
       }
       :move_away_or_back => {
         io.rename(current, if is_away { path } else { "moved.csv" })

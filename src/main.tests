@@ -486,44 +486,102 @@ table Kind | code: Str | max_axles: Int | cents: Int {
 
 type Axles = Int where 0 <= it <= 6
 
-// A vehicle, and the correction that the attendant tries. If that falls through, they press Enter.
-data Visit { sensed: Kind, axles: Axles, wanted: Kind, gives_reason: Bool, confirms: Bool }
+// What the attendant tries: a class, or none for a waiver. If that falls through, they press Enter.
+data Try { wanted: Kind?, gives_reason: Bool, confirms: Bool }
+
+// `vehicle` picks one that has been served. With none, it's a bare /fix.
+data Fix { vehicle: u8?, attempt: Try }
+
+type Fixes = List<Fix> where it.size <= 3
+
+// A vehicle, and the fixes that are made while it waits.
+data Visit { sensed: Kind, axles: Axles, attempt: Try, fixes: Fixes }
 
 type Visits = List<Visit> where it.size <= 12
 
-// Returns what the attendant types for the visit, and the class that the spec says is charged.
-fn play(visit: Visit) -> (Text, Kind) {
-  var keys = "{visit.wanted.code}\n"
-  if visit.wanted == visit.sensed { return (keys, visit.sensed) }
-  if Int(visit.wanted) < Int(visit.sensed) {
-    if visit.axles > visit.wanted.max_axles { return ("{keys}\n", visit.sensed) }
-    if not visit.gives_reason { return ("{keys}\n\n", visit.sensed) }
-    keys += "5\n"
+// Returns what the attendant types for a vehicle that would be `current` if they pressed Enter, and
+// the class that the spec says it ends in.
+fn play(visit: Visit, attempt: Try, current: Kind?) -> (Text, Kind?) {
+  var keys = "{attempt.wanted?.code else "/waive"}\n"
+  if attempt.wanted == current { return (keys, current) }
+  if reason_for(visit, attempt.wanted) != "" {
+    if attempt.wanted is some(kind) and visit.axles > kind.max_axles {
+      return ("{keys}\n", current)
+    }
+
+    if not attempt.gives_reason { return ("{keys}\n\n", current) }
+    keys += if attempt.wanted is none { "3\n" } else { "5\n" }
   }
 
-  if visit.confirms { ("{keys}y\n", visit.wanted) } else { ("{keys}n\n\n", visit.sensed) }
+  if attempt.confirms { ("{keys}y\n", attempt.wanted) } else { ("{keys}n\n\n", current) }
 }
 
-fn amount(cents: Int) -> Text { "{cents / 100}.{(cents % 100).zero_pad(2)}" }
+fn reason_for(visit: Visit, class: Kind?) -> Str {
+  kind = class else return "emergency"
+  if Int(kind) < Int(visit.sensed) { "supervisor" } else { "" }
+}
+
+fn cents_for(class: Kind?) -> Int { class?.cents else 0 }
+
+fn amount(cents: Int) -> Text {
+  "{if cents < 0 { "-" } else { "" }}{cents.abs() / 100}.{(cents.abs() % 100).zero_pad(2)}"
+}
+
+fn line_for(id: Int, visit: Visit, class: Kind?, cents: Int) -> Text {
+  "{id},{visit.axles},{visit.sensed.code},{class?.code else ""},{reason_for(visit, class)},{amount(cents)}"
+}
 
 test "a shift matches a simple model" (visits: Visits) with scenarios {
-  var feed = "", input = "", lines = List<Text>(), cents = 0
+  var feed = "", input = "", lines = List<Text>(), held = List<Kind?>(), last_id = 0
   for id, visit in visits {
-    (keys, charged) = play(visit)
-    reason = if Int(charged) < Int(visit.sensed) { "supervisor" } else { "" }
     feed += "{id} {visit.sensed.code} {visit.axles}\n"
+    for Fix { vehicle, attempt } in visit.fixes {
+      if id == 0 {
+        input += "/fix\n"
+        continue
+      }
+
+      target = if vehicle is some(pick) { Int(pick) % id } else { last_id }
+      (keys, class) = play(visits[target], attempt, held[target])
+      input += if vehicle is none { "/fix\n{keys}" } else { "/fix {target}\n{keys}" }
+      if class == held[target] { continue }
+      lines.push(
+        line_for(target, visits[target], class, cents_for(class) - cents_for(held[target]))
+      )
+      held[target] = class
+      last_id = target
+    }
+
+    (keys, class) = play(visit, visit.attempt, visit.sensed)
     input += keys
-    lines.push(
-      "{id},{visit.axles},{visit.sensed.code},{charged.code},{reason},{amount(charged.cents)}"
-    )
-    cents += charged.cents
+    lines.push(line_for(id, visit, class, cents_for(class)))
+    held.push(class)
+    last_id = id
   }
 
+  cents = held.sum(class => cents_for(class))
+  waived = held.count(class => class is none)
+  apart = if waived == 0 { "" } else { ", {waived} waived" }
+  total = "{amount(cents)} from {(held.size - waived).with_noun("vehicle", "vehicles")}{apart}"
   with_feed(feed, () => {
-    expect totals(run_command(arguments, input: input))
-      == ["{amount(cents)} from {visits.size.with_noun("vehicle", "vehicles")}"]
+    outcome = run_command(arguments, input: input)
+    expect totals(outcome) == [total[..]] and drawer_after(outcome.stdout) == cents
     expect audited() == lines
+    expect totals(run_command(arguments)) == [total[..]]
   })
+}
+
+// Returns the cents that an attendant would have, who took and gave back just what they were told.
+fn drawer_after(output: Str) -> Int {
+  cents_after(output, "Charged ")
+    + cents_after(output, "Collect ")
+    - cents_after(output, "Give back ")
+}
+
+fn cents_after(output: Str, words: Str) -> Int {
+  output.lines()
+    .filter_map(line => line.cut_text(words).1)
+    .sum(rest => rest.cut(':').0.replace(".", "").to_int() else panic("an amount follows"))
 }
 
 // There are few enough of these that they often agree in some parts and differ in others.
