@@ -20,3 +20,12 @@ test "$(awk -F, 'NR > 1 { sub(/\./, "", $7); cents += $7 } END { print cents }' 
 cat feed | "$PROGRAM" --classes classes.csv --sensors /dev/fd/3 --audit shift.csv 3<&0 < /dev/null > out
 test "$(grep -c '^Vehicle .* was already charged' out)" = 50500
 test "$(tail -n 1 out)" = 'Shift total: 314837.50 from 50,500 vehicles'
+
+# Vehicles from all over the shift are lowered or waived, and a restart counts them the same way.
+echo 'next CAR 2' > feed
+seq 100 100 50000 | awk '{ print "/fix " $1 "\n" ($1 % 200 ? "car" : "/waive") "\n1\ny" }' > answers
+for input in answers /dev/null; do
+  "$PROGRAM" --classes classes.csv --sensors feed --audit shift.csv < "$input" > out
+  test "$(tail -n 1 out)" = 'Shift total: 312487.50 from 50,250 vehicles, 250 waived'
+done
+test "$(awk -F, 'NR > 1 { sub(/\./, "", $7); cents += $7 } END { print cents }' shift.csv)" = 31248750
