@@ -8,7 +8,7 @@ import ./rules { Decision }
 pub data Summary { vehicles: Size, waived: Size = 0, total: Money }
 
 pub port Audit {
-  // `written` means that the line is on the disk. A vehicle that has a line doesn't get another.
+  // `written` means that the line is on the disk. This is only for a vehicle's first line.
   append(decision: Decision) keeps within forever
     -> written(Entry) | already_charged(Standing) | failed(Text)
 
@@ -70,6 +70,8 @@ pub AuditFile is Audit {
       entry.records(decision, 0) and store(entry: entry) returned _ and @known.entries.has(entry)
     }
 
+    claim if result is :written(_) { @known.has_settled(decision) }
+
     claim if result is :already_charged(standing) {
       standing.vehicle == decision.vehicle.id and standing.sums_up(@known.entries)
     }
@@ -91,6 +93,34 @@ pub AuditFile is Audit {
   }
 
   fn amend(edit self, seen: Standing, decision: Decision) -> Audit.amend {
+    claim if result is :written(entry) {
+      entry.records(decision, seen.paid)
+        and store(entry: entry) returned _
+        and @known.entries.has(entry)
+    }
+
+    // The vehicle ends up having paid its new fare, and never gets back more than it had paid.
+    claim if result is :written(entry) { @known.has_settled(decision) and -entry.fare <= seen.paid }
+
+    // A change is only turned down if the vehicle no longer stands as it did.
+    claim if result is :changed_elsewhere {
+      store never called and @known.find(decision.vehicle.id) != seen
+    }
+
+    // At most one line is added. It's this decision's, and goes in the audit file, where `seen` is
+    // still what the vehicle's lines come to.
+    claim store.calls.size <= 1
+    claim before store(log, entry) {
+      entry.records(decision, seen.paid)
+        and log.file.name == (old @path).display()
+        and seen.vehicle == entry.vehicle
+        and if last load(_, _) returned loaded {
+          seen.sums_up(loaded.entries)
+        } else {
+          log.change is :same and seen.sums_up((old @known).entries)
+        }
+    }
+
     @write_change(seen, decision) catch e { :failed("{e}") }
   }
 
@@ -117,7 +147,13 @@ pub AuditFile is Audit {
         and file.name == @path.display()
         and ledger.rows_of(ledger.mended(found)) is some(rows)
         and summary.total == rows.sum(row => row.fare)
-        and summary.vehicles + summary.waived == Set.of(rows.map(row => row.vehicle)).size
+        and @known.entries == rows
+    }
+
+    // Each vehicle in those rows is counted once, by its latest line.
+    claim if result is :summary(summary) {
+      summary.vehicles + summary.waived == @known.by_vehicle.size
+        and summary.waived == @known.by_vehicle.count((_, standing) => standing.charged is none)
     }
 
     @bookmark = none  // A bookmark can miss an edit that keeps the size, so read the file itself.
@@ -185,6 +221,9 @@ fn load(edit log: io.Appender, earlier: Ledger) -> Ledger {
   }
 
   claim if succeeds { log.synced_size == log.size and result.covers(earlier) }
+  claim if succeeds {
+    every _, standing in result.by_vehicle { standing.paid >= 0 }
+  }
 
   contents = log.file.read_all()
   kept = ledger.without_unfinished_line(contents)

@@ -2,7 +2,6 @@
 import ./attendant { Attendant, Stop }
 import ./audit { Audit }
 import ./classes { ClassTable }
-import ./commands
 import ./ledger { Standing }
 import ./questions
 import ./rules { Decision, Vehicle }
@@ -60,6 +59,7 @@ pub fn serve(lane: ClassTable, vehicle: Vehicle) -> Outcome {
       :already_charged(earlier) => earlier.has_reading(vehicle)
         and (Audit.find(vehicle.id) returned :charged(earlier)
           or Audit.append returned :already_charged(earlier))
+      :changed(_, _) => false
       :total(summary) => last Audit.summarize returned :summary(summary)
       else => true
     }
@@ -73,30 +73,21 @@ pub fn serve(lane: ClassTable, vehicle: Vehicle) -> Outcome {
   }
 }
 
-// The attendant's last answer about this vehicle was Enter for the sensed class, or else named the
-// charged class in the lane's table, or was /waive for a waiver.
+// The attendant's last answer about this vehicle was Enter for the sensed class, or else asked for
+// what's charged.
 spec fn is_chosen(lane: ClassTable, decision: Decision) -> Bool {
-  last Attendant.ask_class(decision.vehicle) returned :typed(typed)
+  last Attendant.ask_class(decision.vehicle, :arrival) returned :typed(typed)
     and if typed.is_blank() {
       decision.charged == decision.vehicle.sensed
-    } else if decision.charged is some(class) {
-      lane.is_named(class, typed.trim())
     } else {
-      commands.is_waive(typed)
+      questions.asks_for(lane, typed, decision)
     }
 }
 
-// A correction or a waiver is the one that the attendant last said yes to, with the reason that
-// they last chose. They gave both since they last typed a class.
+// A correction or a waiver has been confirmed, and any reason is the attendant's.
 spec fn is_agreed(decision: Decision) -> Bool {
-  (if decision.charged != decision.vehicle.sensed {
-    last Attendant.confirm(decision) returned :yes
-      and after Attendant.ask_class returned _ { Attendant.confirm called }
-  })
-    and if decision.reason is some(reason) {
-      last Attendant.ask_reason returned :chosen(reason)
-        and after Attendant.ask_class returned _ { Attendant.ask_reason called }
-    }
+  (if decision.charged != decision.vehicle.sensed { questions.is_confirmed(decision, :arrival) })
+    and questions.has_chosen_reason(decision)
 }
 
 spec fn is_settled() -> Bool {

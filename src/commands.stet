@@ -15,7 +15,9 @@ pub type Request = fix(id: Text?) | waive
 pub fn is_command(typed: Str) -> Bool { typed.trim().starts_with("/") }
 
 // Whether the line is /waive or a start of it, with nothing after that.
-pub spec fn is_waive(typed: Str) -> Bool { "/waive".starts_with(typed.trim().lower_ascii()) }
+pub spec fn is_waive(typed: Str) -> Bool {
+  typed.words().list() is [word] and "/waive".starts_with(word.lower_ascii())
+}
 
 pub fn starting_with(prefix: Str) -> List<Command> {
   Command.all.filter(command => command.word.starts_with(prefix.lower_ascii()))
@@ -23,6 +25,8 @@ pub fn starting_with(prefix: Str) -> List<Command> {
 
 // A command may be shortened, as a class code may. Anything else shows the help.
 pub fn run(typed: Str) -> Request? {
+  require is_command(typed)
+
   words = typed.words().list()
   match (starting_with(words[0]), words[1..]) {
     ([:total], []) => show_total()

@@ -8,6 +8,64 @@ import ./rules { Decision, Vehicle }
 
 // With no id, it takes the vehicle on the file's last line.
 pub fn reopen(lane: ClassTable, id: Str?) {
+  // The attendant sees how the vehicle stands before they're asked about it.
+  claim before Attendant.ask_class(asked, _) {
+    last Audit.find(id) returned :charged(seen)
+      and seen.has_reading(asked)
+      and Attendant.show(:reopened(seen)) called
+  }
+
+  // What they typed before they saw that is no answer.
+  claim before Attendant.ask_class(_, _) {
+    after Attendant.show(notice) returned _ {
+      if notice is :reopened(_) { Attendant.drop_typed_lines returned :dropped }
+    }
+  }
+
+  // Only that vehicle is changed, once, from how it was shown. It's judged by what the sensors
+  // reported about it, and not by the class that it was last charged as.
+  claim Audit.amend.calls.size <= 1
+  claim before Audit.amend(seen, decision) {
+    Audit.find.calls.size == 1
+      and last Audit.find(id) returned :charged(seen)
+      and seen.has_reading(decision.vehicle)
+      and lane.classes.has(decision.vehicle.sensed)
+  }
+
+  // The change is the one that the attendant typed, and Enter never makes one.
+  claim before Audit.amend(_, decision) {
+    last Attendant.ask_class(decision.vehicle, :fix) returned :typed(typed)
+      and not typed.is_blank()
+      and questions.asks_for(lane, typed, decision)
+  }
+
+  // Every change has just been confirmed, even one back to the sensed class.
+  claim before Audit.amend(_, decision) {
+    questions.is_confirmed(decision, :fix) and questions.has_chosen_reason(decision)
+  }
+
+  // A yes leads to the change, and the attendant is told what came of it.
+  claim not Attendant.confirm returned :yes or Audit.amend called
+  claim after Audit.amend(_, decision) returned :written(entry) {
+    Attendant.show(:changed(entry, decision.fare())) called
+  }
+
+  claim after Audit.amend(seen, _) returned :changed_elsewhere {
+    Attendant.show(:changed_elsewhere(seen.vehicle)) called
+  }
+
+  // A change is shown only after its audit line has been written, and a total only as the audit
+  // file gave it.
+  claim before Attendant.show(notice) {
+    match notice {
+      :changed(entry, _) => Audit.amend returned :written(entry)
+      :unchanged(_) => Audit.amend never called
+      :charged(_) | :already_charged(_) => false
+      :total(summary) => last Audit.summarize returned :summary(summary)
+      else => true
+    }
+  }
+
   seen = find(id) else return Attendant.show(:no_such_vehicle)
   sensed = lane.find(seen.sensed) else return Attendant.show(:sensed_class_gone(seen))
   vehicle = Vehicle { id: seen.vehicle, sensed, axles: seen.axles }

@@ -101,6 +101,19 @@ pub spec fn Ledger.has_charged(self, vehicle: Str) -> Bool {
   any entry in @entries { entry.vehicle == vehicle }
 }
 
+// Whether the vehicle's lines end in the decision's class and add up to its fare, or else end in a
+// waiver and add up to nothing.
+pub spec fn Ledger.has_settled(self, decision: Decision) -> Bool {
+  paid = paid_by(decision.vehicle.id, @entries)
+  @entries.last() is some(latest)
+    and latest.vehicle == decision.vehicle.id
+    and if decision.charged is some(class) {
+      latest.charged == class.code and paid == class.fare
+    } else {
+      latest.charged is none and paid == 0
+    }
+}
+
 // Whether every vehicle that `earlier` has is here too, with at least as many lines.
 pub spec fn Ledger.covers(self, earlier: Ledger) -> Bool {
   every vehicle, standing in earlier.by_vehicle {

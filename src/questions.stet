@@ -77,3 +77,26 @@ pub fn confirm(decision: Decision, stage: Stage) -> Bool {
     :timed_out | :canceled | :malformed => fail Stop.interrupted
   }
 }
+
+// Whether the line names the decision's class in the lane's table, or is /waive for a waiver.
+pub spec fn asks_for(lane: ClassTable, typed: Str, decision: Decision) -> Bool {
+  if decision.charged is some(class) {
+    lane.is_named(class, typed.trim())
+  } else {
+    commands.is_waive(typed)
+  }
+}
+
+// It's the decision that the attendant last said yes to, and they've typed no class since.
+pub spec fn is_confirmed(decision: Decision, stage: Stage) -> Bool {
+  last Attendant.confirm(decision, stage) returned :yes
+    and after Attendant.ask_class returned _ { Attendant.confirm called }
+}
+
+// Any reason is the one that the attendant last chose, and they've typed no class since.
+pub spec fn has_chosen_reason(decision: Decision) -> Bool {
+  if decision.reason is some(reason) {
+    last Attendant.ask_reason returned :chosen(reason)
+      and after Attendant.ask_class returned _ { Attendant.ask_reason called }
+  }
+}

@@ -14,10 +14,11 @@ import ./sensors
 // Runs until the feed ends or the attendant closes the console, and returns how many readings
 // couldn't be used.
 pub fn run(lane: ClassTable, edit feed: Feed) -> Int {
-  // Every amount that's shown as taken is one that the audit file reported.
+  // Every amount that's shown as taken or given back is one that the audit file reported.
   claim before Attendant.show(notice) {
     match notice {
       :charged(entry) => Audit.append returned :written(entry)
+      :changed(entry, _) => Audit.amend returned :written(entry)
       :total(summary) => last Audit.summarize returned :summary(summary)
       else => true
     }
@@ -36,6 +37,10 @@ pub fn run(lane: ClassTable, edit feed: Feed) -> Int {
   // No vehicle that has been read is passed over.
   claim after sensors.parse returned vehicle { booth.serve(lane, vehicle) called }
   claim before sensors.parse(_, _) { not booth.serve failed _ }
+
+  // One that's put off for a fix is served again before the next is read.
+  claim before booth.serve(_, vehicle) { last sensors.parse returned vehicle }
+  claim before next_line(_, _) { not last booth.serve returned :put_off(_) }
 
   // One that can't be charged for its id is reported, and counted.
   claim after booth.serve returned :reused_id(earlier) {
@@ -80,6 +85,9 @@ pub fn run(lane: ClassTable, edit feed: Feed) -> Int {
 }
 
 fn serve_all(lane: ClassTable, edit feed: Feed, edit bad_readings: Int) {
+  claim bad_readings >= old bad_readings
+  claim if booth.serve returned :reused_id(_) { bad_readings > old bad_readings }
+
   var line_number = 0
   while next_line(lane, edit feed) is some(line) {
     line_number += 1
@@ -99,6 +107,8 @@ fn serve_all(lane: ClassTable, edit feed: Feed, edit bad_readings: Int) {
 
 // If the vehicle can't be charged for its id, this returns the vehicle that has that id.
 fn serve_between_fixes(lane: ClassTable, vehicle: Vehicle) -> Standing? {
+  claim if booth.serve returned :reused_id(_) { succeeds and result is not none }
+
   loop {
     match booth.serve(lane, vehicle) {
       :charged => return none
