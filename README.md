@@ -2,7 +2,7 @@
 
 A toll booth attendant's console. For each vehicle it prints the class that the lane sensed, the
 axle count and the fare. The attendant confirms or corrects the class, and the charge is appended to
-the shift's audit file.
+the shift's audit file. A wrong charge can be put right later, and a fare can be waived.
 
 ## Running it
 
@@ -14,6 +14,8 @@ the shift's audit file.
 | Enter | Charges the sensed class. |
 | A class code | Corrects the class. Tab completes it, and any start that fits just one code will do. |
 | `/total` | Shows the shift total. This also works while the lane is empty. |
+| `/fix 7` | Reopens vehicle 7, or with no id the one on the audit file's last line. This also works while the lane is empty. |
+| `/waive` | Lets the vehicle off its whole fare, after a reason and a y/n question. |
 | `/quit` | Shows the total and stops, without charging the waiting vehicle. |
 
 A lower class asks for a reason from a menu, and is refused if the vehicle has more axles than that
@@ -21,9 +23,20 @@ class allows. Every correction ends with a y/n question. To continue a shift, ru
 again: vehicles that are in the audit file aren't charged again. A new shift takes a new audit file.
 If the file is moved during a shift, the console stops. Put it back before you restart.
 
+A fix asks for a new class, or takes `/waive`. Enter leaves the vehicle as it is. The new class is
+judged against the sensed class and the measured axles, as a first charge is, and every change is
+confirmed. Then the console says what to give back or collect, and shows any waiting vehicle again.
+
+    Fixing vehicle 7: sensed TRUCK, 2 axles, paid 9.00 as TRUCK
+    ...
+    Changed vehicle 7 to 3.00 as CAR. Give back 6.00
+
+If another console has changed the vehicle in the meantime, the fix says so and writes nothing. The
+total counts each vehicle once, and those that stand waived apart.
+
 A reading with the id, the class and the axles of one that has been charged is a repeat, and is
-shown as already charged. Any other reading with that id is shown as NOT CHARGED, and the lane
-carries on.
+shown as already charged, or as already waived. Any other reading with that id is shown as NOT
+CHARGED, and the lane carries on.
 
 When the console stops, it lists the lines that it has taken from a pipe and not finished with,
 since a restarted console won't get them. Later lines stay in the pipe, if the sensors keep it open.
@@ -46,10 +59,13 @@ Piped answers go to the vehicles that are still uncharged, so after a restart gi
   use a named pipe that the sensors keep open, and have them write each line at once. Of a file,
   only the lines that it had at the start are used. If it turns out to have changed, the console
   stops and says so, and a restart reads it again.
-- **`--audit`** is a CSV file with a line for each charged vehicle, and times in UTC:
+- **`--audit`** is a CSV file with a line for each charge, change and waiver, and times in UTC. A
+  line's fare is the money that moved, so a vehicle has paid the sum of its lines. A waiver has no
+  class.
 
       time,vehicle,axles,sensed,charged,reason,fare
       2027-01-07T10:08:45.701414Z,1042,3,TRUCK,BUS,height_misread,6.00
+      2027-01-07T10:09:12.338920Z,1042,3,TRUCK,,unpaid,-6.00
 
 The exit code is 0 normally, 1 if a sensor line couldn't be used, 2 if the console couldn't start,
 3 if the audit file, the sensors or the input failed during the shift, and 101 if the output
@@ -59,37 +75,51 @@ couldn't be written.
 - A console that's started without its audit file takes it for a new shift.
 - A new vehicle with the same id, class and axles as a charged one is taken for a repeat.
 - Damage to the audit file's end that looks like a crash is removed and quoted, so those vehicles
-  can be charged again. That includes a last fare that was edited to `2` and saved with no line
-  break.
+  can be charged or fixed again. That includes a last fare that was edited to `2` and saved with no
+  line break.
+- A console from before `/fix` and `/waive` refuses a file that has a waiver or money given back.
+- The console stops when the feed ends, so a feed file's last vehicle can only be fixed from a
+  later run that has a vehicle waiting, or a pipe.
 - A feed file's last line is believed without a line break, even if it was cut off in an axle count.
 - Charging goes on when the output can't be written.
 - A console that's ended by a signal can't give the LEFT WAITING list. Ctrl-C is a signal in an
   empty lane, or at a plain question.
 - If the sensors finish a line that was listed as cut short, the next console takes the rest of it
-  for a whole line.
+  for a whole line. So if they pause between `10` and `42 CAR 2` while the console is restarted, it
+  asks about vehicle 42. Sensors that write each line at once never cause this.
 
 ## What's proved
-- Nothing is charged until the attendant has been shown the vehicle and has answered. Enter charges
-  only the sensed class. A typed code charges only the class in the lane's table that has that code,
-  or else the one class whose code starts that way.
+- Nothing is charged, changed or waived until the attendant has been shown the vehicle and has
+  answered. Enter charges only the sensed class, and in a fix changes nothing. A typed code gives
+  only the class in the lane's table that has that code, or else the one class whose code starts
+  that way. Only `/waive`, or a start of it, waives a fare.
 - A class that's earlier in the table than the sensed one, or cheaper, is never charged without a
   reason that the attendant chose, nor when the measured axles exceed its maximum. The order, the
   fares and the maximums are those of the table's rows, and the axles are those in the sensor line.
-- A correction is charged only after a yes to that correction. Neither the yes nor the reason can be
-  left over from an earlier attempt. The end of the input is never taken for an Enter or a yes.
-- A vehicle is shown as already charged only if the audit entry that was found has its id, its
+  A fix is held to the same, by the sensed class and the axles on the vehicle's latest audit line.
+- Every waiver has one of the waiver's reasons, which the attendant chose.
+- A correction, a change or a waiver is written only after a yes to that very one. Neither the yes
+  nor the reason can be left over from an earlier attempt. The end of the input is never taken for
+  an Enter or a yes.
+- Once a line has been written, its vehicle's lines add up to the fare of its new class, or to 0.00
+  if it's waived. No change gives back more than the vehicle had paid.
+- A change is written only if the vehicle still has the number of lines, the sum, the reading and
+  the class that it had when it was reopened.
+- A vehicle is shown as already charged or waived only if the latest audit entry with its id has its
   sensed class and its axles. It's refused for its id only if that entry has a different reading.
 - Unless a line that the feed gives is blank or is shown as NOT CHARGED, the console doesn't move on
   from it until that very reading has been written to the audit file or found there.
 - If the shift stops before the feed ends, each line that the feed says is left waiting is listed.
   That it keeps the right lines is only tested.
-- A fare is shown as charged only after its audit entry has been written and synced. That entry has
-  the vehicle's id, its axles, the sensed and charged classes, the reason and the charged fare.
+- A charge, a change or a waiver is shown only after its audit entry has been written and synced.
+  That entry has the vehicle's id, its axles, the sensed and charged classes, the reason and the
+  money that's due.
 - Each shift total is the sum of the fares in the rows that were just read from the audit file,
-  without any unfinished last line. Mending the file removes no row before the last, nor one that
-  has its line break unless there are zeros in the file.
-- A running console never writes a second line for a vehicle that it has written or read in the
-  audit file, whatever happens to that file. It reads the file when it starts.
+  without any unfinished last line. It counts each vehicle once, as waived if its latest row is a
+  waiver. Mending the file removes no row before the last, nor one that has its line break unless
+  there are zeros in the file.
+- Except by a fix, a running console never writes another line for a vehicle that it has written or
+  read in the audit file, whatever happens to that file. It reads the file when it starts.
 
 ## Where the proofs stop
 - At the CSV library: they're about the rows that it reads, and the entry that it's given to write.
@@ -98,11 +128,12 @@ couldn't be written.
 - At the disk. They take a sync at its word, and between totals they trust the file's identity, size
   and times to show whether it has changed. They say nothing of a crash.
 - At a restart. The audit file is the only record, so a console that's started on a file that has
-  lost lines, or with none, will charge those vehicles again.
+  lost lines, or with none, will charge those vehicles again, or not know of their changes.
 
 ## What's checked as it runs
-- Before each vehicle, charge and total, that the audit file is still there, and if it has changed,
-  that it still has every vehicle that the console knew was charged. If not, the console stops.
+- Before each vehicle, charge, fix and total, that the audit file is still there, and if it has
+  changed, that each vehicle still has as many lines as the console knew of, and that they don't add
+  up to less than nothing. If not, the console stops.
 - That each line read from a feed file is the one that the file had there at the start. If not, the
   console stops.
 - That codes and ids are well formed, that no fare is negative, and that the total doesn't overflow.
@@ -113,6 +144,9 @@ couldn't be written.
   moved or loses lines under two consoles is compared with a simple model.
 - That a valid table, reading, audit file or answer is accepted, and that a class that's allowed
   does get charged.
+- That `/fix` reopens the id that was typed, that choosing what a vehicle already has leaves it
+  unchanged, and that vehicles wait during a fix.
+- That the amounts on the screen, to take and to give back, add up to the total.
 - That mending removes a last line only if a crash could have left it.
 - That at a terminal, lines that were entered before a vehicle was shown don't answer for it.
 - That every line taken from a pipe is charged, reported or listed, in order, and that the pipe is
@@ -122,4 +156,4 @@ couldn't be written.
   So does a feed file that has changed by its end, or a pipe that ends in the middle of a line.
 - The command line and its exit codes, splitting the feed into lines, Tab completion, turning keys
   into answers, and the wording on the screen. Whole shifts are compared with a simple model, and
-  one is run at a real terminal.
+  some are run at a real terminal.
