@@ -78,8 +78,8 @@ couldn't be written.
   can be charged or fixed again. That includes a last fare that was edited to `2` and saved with no
   line break.
 - A console from before `/fix` and `/waive` refuses a file that has a waiver or money given back.
-- The console stops when the feed ends, so a feed file's last vehicle can only be fixed from a
-  later run that has a vehicle waiting, or a pipe.
+- The console stops when the feed ends. So to fix a feed file's last vehicle, restart it with
+  another vehicle in the file, or at a terminal with the sensors on a pipe.
 - A feed file's last line is believed without a line break, even if it was cut off in an axle count.
 - Charging goes on when the output can't be written.
 - A console that's ended by a signal can't give the LEFT WAITING list. Ctrl-C is a signal in an
