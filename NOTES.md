@@ -31,7 +31,8 @@
 - The axle limit applies only to a downward override. The sensed class, or a higher one, can be
   charged even if the vehicle has more axles than it allows.
 - The sensors write a line for each vehicle, and its id has to be unique within the shift.
-- The audit file has a line for each charge, change and waiver. A refused or abandoned one gets none.
+- The audit file has a line for each charge, change and waiver, and none for one that was refused or
+  abandoned.
 - Class codes and vehicle ids start with a letter or a digit, and have only those, `-` and `_`. A
   class code can be in either case, but ids that differ in case are different vehicles.
 - A whole code wins over a longer one that starts with it, so `car` is CAR and not CARTR.
