@@ -1,10 +1,7 @@
 # Notes
 
 ## Open questions about the spec
-- **Should a fix to the same class collect a fare that has changed in the table?** A vehicle that
-  paid 2.50 as CAR is "unchanged" if CAR is chosen again, even if CAR now costs 3.00. So rule 10 is
-  about the fare when the vehicle's latest line was written. Fixing it to another class and back
-  does collect the difference.
+None.
 
 ## Rules that must always hold
 1. A class lower than the sensed one is never charged without a reason.
@@ -19,11 +16,12 @@
    signal ends the console.
 9. The console never asks about a reading that the sensors didn't write, unless they pause in the
    middle of a line across a restart, which is a limit in README.md.
-10. A vehicle's lines add up to the fare of its latest class, or to 0.00 if it's waived. Nobody pays
-    twice or gets back more than they paid.
+10. A vehicle's lines add up to the fare that its latest class had when its latest line was written,
+    or to 0.00 if it's waived. Nobody pays twice or gets back more than they paid.
 11. No fix ends in a class that a first charge would refuse, or lacks the reason that one would
     need. Every waiver has a reason.
 12. A change or waiver is confirmed, then written, then shown. Earlier lines are never altered.
+13. `/same` repeats only a correction that was really written, never one that was dropped.
 
 ## Other rules
 - A class is lower than the sensed one if it comes earlier in the lane's class table, or if its fare
@@ -39,9 +37,19 @@
 - Typing the sensed class's own code is the same as pressing Enter, except in a fix. There it's a
   change like any other, and is confirmed.
 - In a fix, Enter, the class that the vehicle has, or `/waive` if it's waived, leaves it unchanged.
+  That holds even if the class's fare has changed in the table.
 - `/fix` is refused for a vehicle that isn't in the audit file, or whose sensed class isn't in the
-  lane's table. It shows the help during a fix, or with more than one id. `/waive` shows the help in
-  an empty lane, or with anything after it.
+  lane's table. It shows the help during a fix, or with more than one id. `/waive` and `/same` show
+  the help in an empty lane, or with anything after them.
+- The last correction is the latest charge or fix that this console has written since it started,
+  with a class other than that vehicle's sensed one. It stays so even if that vehicle is later
+  waived, or fixed back to its sensed class. One that another console got in ahead of wasn't
+  written, so it doesn't count.
+- After its `Same as` line, `/same` does what typing the class's code does, except that a lower
+  class takes the last correction's reason. So rules 1 and 2 still hold: it's refused if the vehicle
+  has too many axles, and the menu is shown if the class is lower and that correction had no reason.
+- A correction that `/same` makes becomes the last one, as it was written. So if its class was a
+  higher one, the next `/same` has no reason to repeat.
 - Vehicles that arrive during a fix wait. After a fix or a refused `/fix`, the vehicle that was
   being asked about is treated as if it had just come, so by then it may be a repeat.
 - The y/n question has no default. Answering no, or Esc at the reasons menu, goes back to the class
