@@ -1,7 +1,7 @@
 // The shift's audit file, which is the only record of what has been charged.
 import io
 import ./classes { Code, Money }
-import ./ledger { Entry, Ledger, Standing }
+import ./ledger { Correction, Entry, Ledger, Standing }
 import ./rules { Decision }
 
 // `vehicles` leaves out those that stand waived.
@@ -19,12 +19,15 @@ pub port Audit {
   // With no id, this finds the vehicle on the file's last line.
   find(vehicle: Str?) within forever -> charged(Standing) | not_charged | failed(Text)
   summarize() within forever -> summary(Summary) | failed(Text)
+
+  // The latest one that this console has written since it started, whatever else the file has.
+  last_correction() -> Correction?
 }
 
 // `known` is what the file held after the last turn that worked. It saves reading the file while
 // `bookmark` shows that it hasn't changed, and otherwise says which lines must still be there. A
 // turn that fails leaves no bookmark.
-pub type AuditFile { path: Path, known: Ledger, bookmark: io.Bookmark? }
+pub type AuditFile { path: Path, known: Ledger, bookmark: io.Bookmark?, corrected: Correction? }
   // Whatever happens to the file, a line that was written or read there is never forgotten.
   claim every method { @path == old @path and @known.covers(old @known) }
   claim every method {
@@ -61,7 +64,7 @@ pub fn AuditFile.open(take path: Path) -> AuditFile {
 
   var log = io.open_appender(path)
   known = load(edit log, Ledger.new())
-  AuditFile { path, known, bookmark: log.into_bookmark() }
+  AuditFile { path, known, bookmark: log.into_bookmark(), corrected: none }
 }
 
 pub AuditFile is Audit {
@@ -161,6 +164,8 @@ pub AuditFile is Audit {
     waived = @known.by_vehicle.count((_, standing) => standing.charged is none)
     :summary(Summary { vehicles: @known.by_vehicle.size - waived, waived, total: @known.total })
   }
+
+  fn last_correction(self) -> Correction? { @corrected }
 }
 
 fn AuditFile.write(edit self, decision: Decision) -> Audit.append {
@@ -181,6 +186,7 @@ fn AuditFile.finish_turn(edit self, take log: io.Appender, take entry: Entry) ->
   _ = @known.sums_with(entry)  // A fare that the total can't hold isn't written.
   store(edit log, entry)
   @known.add(entry)
+  if entry.correction() is some(correction) { @corrected = correction }
   @bookmark = log.into_bookmark()
   entry
 }

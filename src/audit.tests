@@ -101,6 +101,31 @@ test "another vehicle's line doesn't hold up a change" with Audit = AuditFile.op
   expect Audit.amend(first_car, waived("1")) is :written(_)
 }
 
+test "the last correction is the latest charge or change to a class that wasn't sensed"
+    with Audit = AuditFile.open(path) {
+  _ = charge("1", "CAR")
+  expect Audit.last_correction() is none
+  _ = Audit.append(Decision.new(vehicle("2", "BUS", 2), class("CAR"), :permit))
+  expect Audit.last_correction() == Correction { vehicle: "2", class: "CAR", reason: :permit }
+  _ = change(raised("1", "BUS"))
+  expect Audit.last_correction() == Correction { vehicle: "1", class: "BUS", reason: none }
+
+  _ = charge("3", "CAR")
+  _ = Audit.append(waived("4"))
+  for decision in [confirmed("1", "CAR"), waived("1")] { _ = change(decision) }
+  expect Audit.last_correction() == Correction { vehicle: "1", class: "BUS", reason: none }
+}
+
+test "a correction that this console didn't write isn't its last one"
+    with Audit = AuditFile.open(path) {
+  _ = with Audit = AuditFile.open(path) { Audit.append(raised("1", "BUS")) }
+  expect Audit.append(raised("1", "TRUCK")) is :already_charged(_)
+  expect Audit.amend(first_car, raised("1", "TRUCK")) == :changed_elsewhere
+  Fs.free_bytes = 0
+  expect Audit.append(raised("2", "TRUCK")) is :failed(_)
+  expect Audit.last_correction() is none
+}
+
 test "with no id, the vehicle on the last line is found, whoever wrote that"
     with Audit = AuditFile.open(path) {
   expect Audit.find(none) == :not_charged

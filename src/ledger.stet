@@ -43,6 +43,16 @@ pub spec fn Entry.records(self, decision: Decision, paid: Money) -> Bool {
     and paid + @fare == decision.fare()
 }
 
+// What /same repeats of a line with a class other than its vehicle's sensed one.
+pub data Correction { vehicle: Code, class: Code, reason: Reason? }
+  where not (reason is some(why) and why.purpose is :waiver)
+
+// Returns none for a waiver, or for a line with the sensed class.
+pub fn Entry.correction(self) -> Correction? {
+  class = try @charged
+  if class == @sensed { none } else { Correction { vehicle: @vehicle, class, reason: @reason } }
+}
+
 pub fn header() -> Text { csv.column_names<Entry>().join(",") + "\n" }
 
 pub fn Entry.line(self) -> Text {
