@@ -1,31 +1,9 @@
 // These tests run the real main on a simulated machine.
 import tasks
-import server/scenarios {
-  HostProcess, power_loss, read_file, run_command, set_disk_fault, start_command, wait, write_file,
-}
-import ./scenes { arguments, audited, help, totals, with_feed, write_audit }
-
-const lower_class_menu: Str = """
-    1. Height misread (roof load, aerial)
-    2. Axles miscounted
-    3. Two vehicles sensed as one
-    4. Permit or exemption shown
-    5. Supervisor's instruction
-  Reason [1-5, or Enter to go back]:
-  """
-
-const waiver_menu: Str = """
-    1. No vehicle there
-    2. Driver didn't pay
-    3. Emergency vehicle
-  Reason [1-3, or Enter to go back]:
-  """
-
-// Runs a console that has to end normally.
-fn output_for(answers: Str) -> Text {
-  outcome = run_command(arguments, input: answers)
-  expect outcome.exit_code == 0 and outcome.stderr == ""
-  outcome.stdout
+import server/scenarios { power_loss, read_file, run_command, set_disk_fault, wait, write_file }
+import ./scenes {
+  arguments, audited, console_after, help, lower_class_menu, output_for, totals, waiver_menu,
+  with_feed, write_audit,
 }
 
 test "a wrong charge is put right, and can be changed again after a restart" with scenarios {
@@ -261,14 +239,6 @@ fn with_truck_charged(scene: fn()) {
     write_audit(["7,2,TRUCK,TRUCK,,9.00"])
     scene()
   })
-}
-
-// Starts a console, and lets it take these answers.
-fn console_after(answers: Str) -> HostProcess {
-  console = start_command(arguments)
-  console.type_text(answers)
-  wait(1s)
-  console
 }
 
 test "/quit or the end of the input, at any question of a fix, writes nothing" with scenarios {

@@ -1,5 +1,7 @@
 // What the tests share that run the real main on a simulated machine.
-import server/scenarios { CommandResult, read_file, write_file }
+import server/scenarios {
+  CommandResult, HostProcess, read_file, run_command, start_command, wait, write_file,
+}
 import ./fixtures
 import ./main as program
 
@@ -8,6 +10,22 @@ pub const arguments: Str = "--classes classes.csv --sensors feed --audit shift.c
 pub const help: Str =
   "Press Enter to confirm, or type a class code. Commands: /total, /fix, /waive, /quit"
 
+pub const lower_class_menu: Str = """
+    1. Height misread (roof load, aerial)
+    2. Axles miscounted
+    3. Two vehicles sensed as one
+    4. Permit or exemption shown
+    5. Supervisor's instruction
+  Reason [1-5, or Enter to go back]:
+  """
+
+pub const waiver_menu: Str = """
+    1. No vehicle there
+    2. Driver didn't pay
+    3. Emergency vehicle
+  Reason [1-3, or Enter to go back]:
+  """
+
 pub fn with_feed(feed: Str, scene: fn()) {
   scenarios.run(
     program.main,
@@ -15,6 +33,21 @@ pub fn with_feed(feed: Str, scene: fn()) {
     files: [("classes.csv", fixtures.classes_csv), ("feed", feed)],
     scene,
   )
+}
+
+// Runs a console that has to end normally.
+pub fn output_for(answers: Str) -> Text {
+  outcome = run_command(arguments, input: answers)
+  expect outcome.exit_code == 0 and outcome.stderr == ""
+  outcome.stdout
+}
+
+// Starts a console, and lets it take these answers.
+pub fn console_after(answers: Str) -> HostProcess {
+  console = start_command(arguments)
+  console.type_text(answers)
+  wait(1s)
+  console
 }
 
 pub fn audited() -> List<Text> {
