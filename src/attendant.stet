@@ -2,7 +2,7 @@
 import printf
 import ./audit { Summary }
 import ./classes { Class, Code, Fare, Money }
-import ./ledger { Entry, Standing }
+import ./ledger { Correction, Entry, Standing }
 import ./pipe { Leftover }
 import ./rules { Decision, Purpose, Reason, Vehicle }
 import ./sensors { BadReading }
@@ -55,6 +55,8 @@ pub type Notice =
   | ambiguous_class(choices: List<Class>)
   | too_many_axles(axles: Size, class: Class, max_axles: Size)
   | not_corrected
+  | same_as(Correction)
+  | nothing_to_repeat
   | charged(Entry)
   | already_charged(Standing)
   | no_such_vehicle
@@ -79,6 +81,9 @@ pub Notice is Shown {
       :ambiguous_class(choices) => "More than one class starts that way: {codes(choices)}."
       :too_many_axles(axles, class, max_axles) => "Refused: {class.code} allows at most {max_axles.with_noun("axle", "axles")}, and the sensors measured {axles}."
       :not_corrected => "Correction dropped. Nothing has been charged."
+      :same_as(Correction { vehicle, class, reason }) =>
+        "Same as vehicle {vehicle}: {class}{if reason is some(why) { ", {why.label}" } else { "" }}"
+      :nothing_to_repeat => "No correction to repeat."
       :charged(Entry { vehicle, charged: none, .. }) => "Waived vehicle {vehicle}"
       :charged(Entry { vehicle, sensed, charged: some(charged), fare, .. }) =>
         "Charged {fare}: vehicle {vehicle} as {charged_class(charged, sensed)}"
@@ -105,7 +110,8 @@ pub Notice is Shown {
         apart = if waived > 0 { ", {waived.with_commas()} waived" } else { "" }
         "Shift total: {total} from {vehicles.with_noun("vehicle", "vehicles")}{apart}"
       }
-      :help => "Press Enter to confirm, or type a class code. Commands: /total, /fix, /waive, /quit"
+      :help =>
+        "Press Enter to confirm, or type a class code. Commands: /total, /fix, /waive, /same, /quit"
     }
   }
 }

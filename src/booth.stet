@@ -100,10 +100,10 @@ fn ask_and_charge(lane: ClassTable, vehicle: Vehicle) -> Outcome {
   questions.announce(:arrived(vehicle))
   loop {
     justified = match questions.ask_class(lane, vehicle, :arrival) else continue {
-      :enter => questions.justify(vehicle, vehicle.sensed)
-      :class(class) => questions.justify(vehicle, class)
-      :request(:waive) => questions.justify_waiver(vehicle)
-      :request(:fix(id)) => return :put_off(id)
+      :enter => questions.justify(vehicle, vehicle.sensed, none)
+      :class(class, repeated) => questions.justify(vehicle, class, repeated)
+      :waive => questions.justify_waiver(vehicle)
+      :fix(id) => return :put_off(id)
     }
 
     decision = justified else continue

@@ -6,11 +6,12 @@ pub table Command | word: Str {
   total           | "/total"
   fix             | "/fix"
   waive           | "/waive"
+  same            | "/same"
   quit            | "/quit"
 }
 
 // A command whose effect depends on the question that it was typed at.
-pub type Request = fix(id: Text?) | waive
+pub type Request = fix(id: Text?) | waive | same
 
 pub fn is_command(typed: Str) -> Bool { typed.trim().starts_with("/") }
 
@@ -33,6 +34,7 @@ pub fn run(typed: Str) -> Request? {
     ([:fix], []) => return :fix(none)
     ([:fix], [id]) => return :fix(id)
     ([:waive], []) => return :waive
+    ([:same], []) => return :same
     ([:quit], []) => fail Stop.closed
     else => Attendant.show(:help)
   }

@@ -87,11 +87,11 @@ fn decide(lane: ClassTable, vehicle: Vehicle, seen: Standing) -> Decision? {
   loop {
     justified = match questions.ask_class(lane, vehicle, :fix) else continue {
       :enter => return none
-      :class(class) if has_class(seen, class) => return none
-      :class(class) => questions.justify(vehicle, class)
-      :request(:waive) if seen.charged is none => return none
-      :request(:waive) => questions.justify_waiver(vehicle)
-      :request(:fix(_)) => {
+      :class(class, _) if has_class(seen, class) => return none
+      :class(class, repeated) => questions.justify(vehicle, class, repeated)
+      :waive if seen.charged is none => return none
+      :waive => questions.justify_waiver(vehicle)
+      :fix(_) => {
         Attendant.show(:help)
         continue
       }

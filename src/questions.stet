@@ -1,7 +1,8 @@
 // The questions that lead to a decision about a vehicle.
 import ./attendant { Attendant, Notice, Stage, Stop }
+import ./audit { Audit }
 import ./classes { Class, ClassTable }
-import ./commands { Request }
+import ./commands
 import ./rules { Decision, Purpose, Reason, Vehicle }
 
 // Shows the vehicle that the next questions are about.
@@ -14,7 +15,8 @@ pub fn announce(notice: Notice) {
   }
 }
 
-pub type Answer = enter | class(Class) | request(Request)
+// A class comes with a reason only if /same is repeating one.
+pub type Answer = enter | class(Class, repeated: Reason?) | waive | fix(id: Text?)
 
 // Returns none if the answer has been dealt with, and the question has to be asked again.
 pub fn ask_class(lane: ClassTable, vehicle: Vehicle, stage: Stage) -> Answer? {
@@ -25,10 +27,16 @@ pub fn ask_class(lane: ClassTable, vehicle: Vehicle, stage: Stage) -> Answer? {
   }
 
   if typed.is_blank() { return :enter }
-  if commands.is_command(typed) { return :request(try commands.run(typed)) }
+  if commands.is_command(typed) {
+    return match try commands.run(typed) {
+      :fix(id) => :fix(id)
+      :waive => :waive
+      :same => repeat_correction(lane)
+    }
+  }
 
   match lane.complete(typed.trim()) {
-    [class] => return :class(class)
+    [class] => return :class(class, none)
     [] => Attendant.show(:unknown_class(lane.classes))
     several => Attendant.show(:ambiguous_class(several))
   }
@@ -36,12 +44,24 @@ pub fn ask_class(lane: ClassTable, vehicle: Vehicle, stage: Stage) -> Answer? {
   none
 }
 
-// Asks for any reason that the class needs. Returns none if it's refused, or the attendant goes
-// back.
-pub fn justify(vehicle: Vehicle, class: Class) -> Decision? {
+// Returns none if there's no correction to repeat.
+fn repeat_correction(lane: ClassTable) -> Answer? {
+  correction = Audit.last_correction() else {
+    Attendant.show(:nothing_to_repeat)
+    return none
+  }
+
+  class = lane.find(correction.class) else panic("a console only charges its own lane's classes")
+  Attendant.show(:same_as(correction))
+  :class(class, correction.reason)
+}
+
+// Asks for any reason that the class needs, unless one is being repeated. Returns none if the class
+// is refused, or the attendant goes back.
+pub fn justify(vehicle: Vehicle, class: Class, repeated: Reason?) -> Decision? {
   match rules.judge(vehicle, class) {
     :allowed => Decision.new(vehicle, class, none)
-    :needs_reason => Decision.new(vehicle, class, try ask_reason(:lower_class))
+    :needs_reason => Decision.new(vehicle, class, repeated else try ask_reason(:lower_class))
     :too_many_axles(max_axles) => {
       Attendant.show(:too_many_axles(vehicle.axles, class, max_axles))
       none

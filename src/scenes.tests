@@ -8,7 +8,7 @@ import ./main as program
 pub const arguments: Str = "--classes classes.csv --sensors feed --audit shift.csv"
 
 pub const help: Str =
-  "Press Enter to confirm, or type a class code. Commands: /total, /fix, /waive, /quit"
+  "Press Enter to confirm, or type a class code. Commands: /total, /fix, /waive, /same, /quit"
 
 pub const lower_class_menu: Str = """
     1. Height misread (roof load, aerial)

@@ -169,6 +169,6 @@ fn wait_in_empty_lane(lane: ClassTable, edit feed: Feed) -> FeedResult {
 fn run_in_empty_lane(lane: ClassTable, typed: Str) {
   match commands.run(typed) else return {
     :fix(id) => fix.reopen(lane, id)
-    :waive => Attendant.show(:help)
+    :waive | :same => Attendant.show(:help)
   }
 }
