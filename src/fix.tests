@@ -226,6 +226,27 @@ test "the class that a vehicle has is recognized in either case" with scenarios 
   })
 }
 
+test "the class that a vehicle has leaves it unchanged, even if its fare has changed"
+    with scenarios {
+  with_feed("2 CAR 2\n", () => {
+    write_audit(["1,2,CAR,CAR,,2.50"])
+    expect output_for("/fix 1\ncar\n\n") == """
+      {help}
+      Vehicle 2: sensed CAR (Car), 2 axles, fare 3.00
+      Class [CAR]:
+      Fixing vehicle 1: sensed CAR, 2 axles, paid 2.50 as CAR
+      New class [Enter to leave it]:
+      Vehicle 1 is unchanged.
+      Vehicle 2: sensed CAR (Car), 2 axles, fare 3.00
+      Class [CAR]:
+      Charged 3.00: vehicle 2 as CAR
+      Shift total: 5.50 from 2 vehicles
+
+      """
+    expect audited() == ["1,2,CAR,CAR,,2.50", "2,2,CAR,CAR,,3.00"]
+  })
+}
+
 test "a vehicle can be fixed if only its charged class has left the table" with scenarios {
   with_feed("9 CAR 2\n", () => {
     write_audit(["7,2,CAR,VAN,,4.00"])

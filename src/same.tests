@@ -1,6 +1,8 @@
 // These tests of /same run the real main on a simulated machine.
-import server/scenarios { write_file }
-import ./scenes { audited, help, lower_class_menu, output_for, waiver_menu, with_feed }
+import server/scenarios { start_command, wait, write_file }
+import ./scenes {
+  arguments, audited, console_after, help, lower_class_menu, output_for, waiver_menu, with_feed,
+}
 
 test "a correction is repeated past a plain confirmation, but not after a restart" with scenarios {
   with_feed("7 TRUCK 2\n8 TRUCK 2\n9 BUS 2\n10 TRUCK 2\n", () => {
@@ -197,5 +199,44 @@ test "a lower class asks for a reason if the last correction had none" with scen
 
       """)
     expect audited()[2..] == ["3,2,TRUCK,BUS,supervisor,6.00", "4,2,TRUCK,BUS,supervisor,6.00"]
+  })
+}
+
+test "a fix back to the sensed class is confirmed, has no reason and isn't a correction"
+    with scenarios {
+  with_feed("1 CAR 2\n2 BUS 2\n3 BUS 2\n", () => {
+    output = output_for("bus\ny\ncar\n4\ny\n/fix 1\n/same\ny\n/same\n")
+    expect output.contains("Change vehicle 1 to 3.00 as CAR (Car)? [y/n]\n")
+    expect output.count("Same as vehicle 2: CAR, Permit or exemption shown\n") == 2
+    expect audited()[2..] == ["1,2,CAR,CAR,,-3.00"]
+  })
+}
+
+test "a correction that another console got in ahead of isn't repeated, and nor is that one's"
+    with scenarios {
+  with_feed("1 TRUCK 2\n2 TRUCK 2\n3 TRUCK 2\n", () => {
+    _ = output_for("\n")
+    start = each("", "/fix 1\n")
+    slow = console_after("{start}car\n1\n")
+    _ = output_for("{start}bus\n4\ny\n")
+    slow.type_text("y\n/same\n")
+    wait(1s)
+    expect slow.stdout().ends_with("Class [TRUCK]:\nNo correction to repeat.\nClass [TRUCK]:\n")
+    expect audited().size == 2
+  })
+}
+
+test "consoles that share a file each repeat their own correction" with scenarios {
+  with_feed("1 TRUCK 2\n2 TRUCK 2\n", () => {
+    first = console_after("car\n1\ny\n")
+    write_file("other", "5 HEAVY 2\n6 HEAVY 2\n")
+    second = start_command(arguments.replace("feed", "other"))
+    second.type_text("bus\n4\ny\n")
+    wait(1s)
+    first.type_text("/same\ny\n")
+    second.type_text("/same\ny\n")
+    wait(1s)
+    expect audited()[2..].sorted()
+      == ["2,2,TRUCK,CAR,height_misread,3.00", "6,2,HEAVY,BUS,permit,6.00"]
   })
 }

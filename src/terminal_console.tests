@@ -68,6 +68,19 @@ test "/waive completes, and has a menu of its own" with scenarios {
   })
 }
 
+test "/same completes, and skips the menu" with scenarios {
+  at_terminal("1 TRUCK 2\n2 TRUCK 2\n", "", console => {
+    press(console, "car\r", "Reason")
+    press(console, "\u{1b}[B\r", "[y/n]")
+    press(console, "y\r", "Vehicle 2")
+    press(console, "/s\t", "Class [TRUCK]: /same")
+    press(console, "\r", "Same as vehicle 1: CAR, Axles miscounted")
+    expect audited().size == 1
+    press(console, "y\r", "Charged 3.00: vehicle 2 as CAR, sensed TRUCK")
+    expect audited()[1..] == ["2,2,TRUCK,CAR,axles_misread,3.00"]
+  })
+}
+
 test "Tab offers every code that starts with what was typed" {
   expect completions(fixtures.lane(), "car").candidates == ["CAR", "CARTR"]
   expect completions(fixtures.lane(), "").candidates.size == 6
