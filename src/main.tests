@@ -486,8 +486,12 @@ table Kind | code: Str | max_axles: Int | cents: Int {
 
 type Axles = Int where 0 <= it <= 6
 
-// What the attendant tries: a class, or none for a waiver. If that falls through, they press Enter.
-data Try { wanted: Kind?, gives_reason: Bool, confirms: Bool }
+// What the attendant tries: /same if `repeats`, or else a class, or none for a waiver. If that
+// falls through, they press Enter.
+data Try { repeats: Bool, wanted: Kind?, gives_reason: Bool, has_permit: Bool, confirms: Bool }
+
+// What a vehicle ends in. With no reason, `reason` is empty.
+data Choice { class: Kind?, reason: Text = "" }
 
 // `vehicle` picks one that has been served. With none, it's a bare /fix.
 data Fix { vehicle: u8?, attempt: Try }
@@ -500,25 +504,38 @@ data Visit { sensed: Kind, axles: Axles, attempt: Try, fixes: Fixes }
 type Visits = List<Visit> where it.size <= 12
 
 // Returns what the attendant types for a vehicle that would be `current` if they pressed Enter, and
-// the class that the spec says it ends in.
-fn play(visit: Visit, attempt: Try, current: Kind?) -> (Text, Kind?) {
-  var keys = "{attempt.wanted?.code else "/waive"}\n"
-  if attempt.wanted == current { return (keys, current) }
-  if reason_for(visit, attempt.wanted) != "" {
-    if attempt.wanted is some(kind) and visit.axles > kind.max_axles {
-      return ("{keys}\n", current)
-    }
-
-    if not attempt.gives_reason { return ("{keys}\n\n", current) }
-    keys += if attempt.wanted is none { "3\n" } else { "5\n" }
+// what the spec says it ends in.
+fn play(visit: Visit, attempt: Try, current: Kind?, corrected: Choice?) -> (Text, Choice) {
+  kept = Choice { class: current }
+  var keys = "{attempt.wanted?.code else "/waive"}\n", wanted = Choice { class: attempt.wanted }
+  if attempt.repeats {
+    keys = "/same\n"
+    wanted = corrected else return ("{keys}\n", kept)
   }
 
-  if attempt.confirms { ("{keys}y\n", attempt.wanted) } else { ("{keys}n\n\n", current) }
+  if wanted.class == current { return (keys, kept) }
+  if wanted.class is some(kind) and Int(kind) >= Int(visit.sensed) {
+    wanted.reason = ""
+  } else if wanted.class is some(kind) and visit.axles > kind.max_axles {
+    return ("{keys}\n", kept)
+  } else if wanted.reason == "" {
+    if not attempt.gives_reason { return ("{keys}\n\n", kept) }
+    (number, reason) = menu_item(wanted.class, attempt.has_permit)
+    keys += "{number}\n"
+    wanted.reason = reason
+  }
+
+  if attempt.confirms { ("{keys}y\n", wanted) } else { ("{keys}n\n\n", kept) }
 }
 
-fn reason_for(visit: Visit, class: Kind?) -> Str {
-  kind = class else return "emergency"
-  if Int(kind) < Int(visit.sensed) { "supervisor" } else { "" }
+table menu_item(class: Kind?, has_permit: Bool) -> (Int, Str) {
+  none | _     => (3, "emergency")
+  _    | true  => (4, "permit")
+  _    | false => (5, "supervisor")
+}
+
+fn is_correction(visit: Visit, choice: Choice) -> Bool {
+  choice.class is some(kind) and kind != visit.sensed
 }
 
 fn cents_for(class: Kind?) -> Int { class?.cents else 0 }
@@ -527,12 +544,13 @@ fn amount(cents: Int) -> Text {
   "{if cents < 0 { "-" } else { "" }}{cents.abs() / 100}.{(cents.abs() % 100).zero_pad(2)}"
 }
 
-fn line_for(id: Int, visit: Visit, class: Kind?, cents: Int) -> Text {
-  "{id},{visit.axles},{visit.sensed.code},{class?.code else ""},{reason_for(visit, class)},{amount(cents)}"
+fn line_for(id: Int, visit: Visit, choice: Choice, cents: Int) -> Text {
+  "{id},{visit.axles},{visit.sensed.code},{choice.class?.code else ""},{choice.reason},{amount(cents)}"
 }
 
 test "a shift matches a simple model" (visits: Visits) with scenarios {
   var feed = "", input = "", lines = List<Text>(), held = List<Kind?>(), last_id = 0
+  var corrected: Choice? = none
   for id, visit in visits {
     feed += "{id} {visit.sensed.code} {visit.axles}\n"
     for Fix { vehicle, attempt } in visit.fixes {
@@ -542,21 +560,23 @@ test "a shift matches a simple model" (visits: Visits) with scenarios {
       }
 
       target = if vehicle is some(pick) { Int(pick) % id } else { last_id }
-      (keys, class) = play(visits[target], attempt, held[target])
+      (keys, choice) = play(visits[target], attempt, held[target], corrected)
       input += if vehicle is none { "/fix\n{keys}" } else { "/fix {target}\n{keys}" }
-      if class == held[target] { continue }
+      if choice.class == held[target] { continue }
       lines.push(
-        line_for(target, visits[target], class, cents_for(class) - cents_for(held[target]))
+        line_for(target, visits[target], choice, cents_for(choice.class) - cents_for(held[target]))
       )
-      held[target] = class
+      held[target] = choice.class
       last_id = target
+      if is_correction(visits[target], choice) { corrected = choice }
     }
 
-    (keys, class) = play(visit, visit.attempt, visit.sensed)
+    (keys, choice) = play(visit, visit.attempt, visit.sensed, corrected)
     input += keys
-    lines.push(line_for(id, visit, class, cents_for(class)))
-    held.push(class)
+    lines.push(line_for(id, visit, choice, cents_for(choice.class)))
+    held.push(choice.class)
     last_id = id
+    if is_correction(visit, choice) { corrected = choice }
   }
 
   cents = held.sum(class => cents_for(class))
