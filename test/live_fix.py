@@ -101,6 +101,24 @@ def two_consoles_waive(term, second_reason):
     assert audited(audit) == ["7,2,TRUCK,TRUCK,,9.00", "7,2,TRUCK,,unpaid,-9.00"]
 
 
+def fix_in_empty_lane_is_repeated(term):
+    audit = f"same-{term}.csv"
+    with empty_lane("lane", audit, term) as console:
+        console.charge_truck()
+        console.press("/fix\r", "New class [Enter to leave it]")
+        console.press("heavy\r", "[y/n]")
+        console.press("y\r", "Waiting for a vehicle.")
+
+        # With no vehicle there, /same isn't saved up for the next one.
+        console.press("/same\r", "Commands: /total, /fix, /waive, /same, /quit")
+        os.write(console.sensors, b"8 TRUCK 2\n")
+        assert "Same as" not in console.expect("Class [TRUCK]")
+        assert "Same as vehicle 7: HEAVY\r\n" in console.press("/same\r", "[y/n]")
+        console.press("y\r", "Waiting for a vehicle.")
+    assert audited(audit)[2:] == ["8,2,TRUCK,HEAVY,,14.00"]
+
+
 for term, second_reason in [("xterm", "\x1b[B\r"), ("dumb", "2\r")]:
     vehicle_arrives_during_fix(term)
     two_consoles_waive(term, second_reason)
+    fix_in_empty_lane_is_repeated(term)

@@ -29,3 +29,10 @@ for input in answers /dev/null; do
   test "$(tail -n 1 out)" = 'Shift total: 312487.50 from 50,250 vehicles, 250 waived'
 done
 test "$(awk -F, 'NR > 1 { sub(/\./, "", $7); cents += $7 } END { print cents }' shift.csv)" = 31248750
+
+# A convoy follows one correction.
+seq 500 | sed 's/.*/van& BUS 2/' > feed
+{ printf 'car\n4\ny\n'; for _ in $(seq 499); do printf '/same\ny\n'; done; } > answers
+"$PROGRAM" --classes classes.csv --sensors feed --audit shift.csv < answers > out
+test "$(grep -c ',van[0-9]*,2,BUS,CAR,permit,3.10$' shift.csv)" = 500
+test "$(tail -n 1 out)" = 'Shift total: 314037.50 from 50,750 vehicles, 250 waived'
