@@ -33,6 +33,20 @@ pub type AuditFile { path: Path, known: Ledger, bookmark: io.Bookmark?, correcte
   claim every method {
     every load(_, _) returned loaded { @known.covers(loaded) }
   }
+  // A correction is remembered only once its line has been stored.
+  claim every method {
+    @corrected == old @corrected
+      or any store(_, entry) returned _ { @corrected == entry.correction() }
+  }
+
+// Whether `now` is the last correction once the decision has been written, if `before` was.
+spec fn is_last_correction(now: Correction?, before: Correction?, decision: Decision) -> Bool {
+  if decision.charged is some(class) and class.code != decision.vehicle.sensed.code {
+    now == Correction { vehicle: decision.vehicle.id, class: class.code, reason: decision.reason }
+  } else {
+    now == before
+  }
+}
 
 pub type AuditError =
   | gone
@@ -60,6 +74,7 @@ pub fn AuditFile.open(take path: Path) -> AuditFile {
       and last load(read_log, _) returned loaded
       and read_log.file.name == result.path.display()
       and result.known.entries == loaded.entries
+      and result.corrected is none
   }
 
   var log = io.open_appender(path)
@@ -74,6 +89,7 @@ pub AuditFile is Audit {
     }
 
     claim if result is :written(_) { @known.has_settled(decision) }
+    claim if result is :written(_) { is_last_correction(@corrected, old @corrected, decision) }
 
     claim if result is :already_charged(standing) {
       standing.vehicle == decision.vehicle.id and standing.sums_up(@known.entries)
@@ -104,6 +120,8 @@ pub AuditFile is Audit {
 
     // The vehicle ends up having paid its new fare, and never gets back more than it had paid.
     claim if result is :written(entry) { @known.has_settled(decision) and -entry.fare <= seen.paid }
+
+    claim if result is :written(_) { is_last_correction(@corrected, old @corrected, decision) }
 
     // A change is only turned down if the vehicle no longer stands as it did.
     claim if result is :changed_elsewhere {
@@ -165,7 +183,11 @@ pub AuditFile is Audit {
     :summary(Summary { vehicles: @known.by_vehicle.size - waived, waived, total: @known.total })
   }
 
-  fn last_correction(self) -> Correction? { @corrected }
+  fn last_correction(self) -> Correction? {
+    claim result == @corrected
+
+    @corrected
+  }
 }
 
 fn AuditFile.write(edit self, decision: Decision) -> Audit.append {

@@ -60,6 +60,7 @@ pub fn serve(lane: ClassTable, vehicle: Vehicle) -> Outcome {
         and (Audit.find(vehicle.id) returned :charged(earlier)
           or Audit.append returned :already_charged(earlier))
       :changed(_, _) => false
+      :same_as(correction) => last Audit.last_correction returned some(correction)
       :total(summary) => last Audit.summarize returned :summary(summary)
       else => true
     }

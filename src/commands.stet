@@ -20,6 +20,11 @@ pub spec fn is_waive(typed: Str) -> Bool {
   typed.words().list() is [word] and "/waive".starts_with(word.lower_ascii())
 }
 
+// The same, of /same.
+pub spec fn is_same(typed: Str) -> Bool {
+  typed.words().list() is [word] and "/same".starts_with(word.lower_ascii())
+}
+
 pub fn starting_with(prefix: Str) -> List<Command> {
   Command.all.filter(command => command.word.starts_with(prefix.lower_ascii()))
 }

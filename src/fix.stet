@@ -61,6 +61,7 @@ pub fn reopen(lane: ClassTable, id: Str?) {
       :changed(entry, _) => Audit.amend returned :written(entry)
       :unchanged(_) => Audit.amend never called
       :charged(_) | :already_charged(_) => false
+      :same_as(correction) => last Audit.last_correction returned some(correction)
       :total(summary) => last Audit.summarize returned :summary(summary)
       else => true
     }

@@ -59,6 +59,8 @@ fn repeat_correction(lane: ClassTable) -> Answer? {
 // Asks for any reason that the class needs, unless one is being repeated. Returns none if the class
 // is refused, or the attendant goes back.
 pub fn justify(vehicle: Vehicle, class: Class, repeated: Reason?) -> Decision? {
+  proved require if repeated is some(why) { why.purpose is :lower_class }
+
   match rules.judge(vehicle, class) {
     :allowed => Decision.new(vehicle, class, none)
     :needs_reason => Decision.new(vehicle, class, repeated else try ask_reason(:lower_class))
@@ -98,13 +100,25 @@ pub fn confirm(decision: Decision, stage: Stage) -> Bool {
   }
 }
 
-// Whether the line names the decision's class in the lane's table, or is /waive for a waiver.
+// Whether the line names the decision's class in the lane's table, is /same for the last
+// correction's class, or is /waive for a waiver.
 pub spec fn asks_for(lane: ClassTable, typed: Str, decision: Decision) -> Bool {
   if decision.charged is some(class) {
     lane.is_named(class, typed.trim())
+      or (commands.is_same(typed) and lane.classes.has(class) and is_repeat(class, decision.reason))
   } else {
     commands.is_waive(typed)
   }
+}
+
+// Since their last answer, the attendant has been shown the last correction. It has this class, and
+// if both have a reason, it's the same one.
+spec fn is_repeat(class: Class, reason: Reason?) -> Bool {
+  last Audit.last_correction returned some(correction)
+    and after Attendant.ask_class returned _ { Audit.last_correction called }
+    and Attendant.show(:same_as(correction)) called
+    and class.has_code(correction.class)
+    and (reason is none or correction.reason is none or reason == correction.reason)
 }
 
 // It's the decision that the attendant last said yes to, and they've typed no class since.
@@ -113,10 +127,15 @@ pub spec fn is_confirmed(decision: Decision, stage: Stage) -> Bool {
     and after Attendant.ask_class returned _ { Attendant.confirm called }
 }
 
-// Any reason is the one that the attendant last chose, and they've typed no class since.
+// Any reason is the one that the attendant last chose, and they've typed no class since. Or else
+// their last answer was /same, and it's the last correction's.
 pub spec fn has_chosen_reason(decision: Decision) -> Bool {
   if decision.reason is some(reason) {
-    last Attendant.ask_reason returned :chosen(reason)
-      and after Attendant.ask_class returned _ { Attendant.ask_reason called }
+    (last Attendant.ask_reason returned :chosen(reason)
+        and after Attendant.ask_class returned _ { Attendant.ask_reason called })
+      or (last Attendant.ask_class returned :typed(typed)
+        and commands.is_same(typed)
+        and last Audit.last_correction returned some(correction)
+        and correction.reason == reason)
   }
 }
