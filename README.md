@@ -16,6 +16,7 @@ the shift's audit file. A wrong charge can be put right later, and a fare can be
 | `/total` | Shows the shift total. This also works while the lane is empty. |
 | `/fix 7` | Reopens vehicle 7, or with no id the one on the audit file's last line. This also works while the lane is empty. |
 | `/waive` | Lets the vehicle off its whole fare, after a reason and a y/n question. |
+| `/same` | Gives the vehicle the class and the reason of your last correction, after a y/n question. |
 | `/quit` | Shows the total and stops, without charging the waiting vehicle. |
 
 A lower class asks for a reason from a menu, and is refused if the vehicle has more axles than that
@@ -23,8 +24,9 @@ class allows. Every correction ends with a y/n question. To continue a shift, ru
 again: vehicles that are in the audit file aren't charged again. A new shift takes a new audit file.
 If the file is moved during a shift, the console stops. Put it back before you restart.
 
-A fix asks for a new class, or takes `/waive`. Enter leaves the vehicle as it is. The new class is
-judged against the sensed class and the measured axles, as a first charge is, and every change is
+A fix asks for a new class, or takes `/waive` or `/same`. Enter leaves the vehicle as it is, and so
+does the class that it has, even if that fare has changed in the table. The new class is judged
+against the sensed class and the measured axles, as a first charge is, and every change is
 confirmed. Then the console says what to give back or collect, and shows any waiting vehicle again.
 
     Fixing vehicle 7: sensed TRUCK, 2 axles, paid 9.00 as TRUCK
@@ -33,6 +35,16 @@ confirmed. Then the console says what to give back or collect, and shows any wai
 
 If another console has changed the vehicle in the meantime, the fix says so and writes nothing. The
 total counts each vehicle once, and those that stand waived apart.
+
+Your last correction is the latest charge or fix that this console has written, since it started,
+with a class other than the sensed one. `/same` says what it was, and then does what typing its code
+does, without asking for the reason again.
+
+    Same as vehicle 7: CAR, Height misread (roof load, aerial)
+    Charge 3.00 as CAR (Car) instead of 9.00 as TRUCK? [y/n]
+
+So a lower class is still refused if this vehicle has too many axles, and it shows the menu if the
+last correction had no reason. A higher class is recorded with no reason.
 
 A reading with the id, the class and the axles of one that has been charged is a repeat, and is
 shown as already charged, or as already waived. Any other reading with that id is shown as NOT
@@ -93,14 +105,19 @@ couldn't be written.
   answered. Enter charges only the sensed class, and in a fix changes nothing. A typed code gives
   only the class in the lane's table that has that code, or else the one class whose code starts
   that way. Only `/waive`, or a start of it, waives a fare.
+- `/same`, or a start of it, gives only the class of the last correction, after showing that
+  correction. If both have a reason, it's the same one. A console starts with no last correction.
+  Each charge or fix to a class other than the sensed one becomes the last, once its line has been
+  written and synced, and nothing that wasn't written does. Confirmations and waivers leave it.
 - A class that's earlier in the table than the sensed one, or cheaper, is never charged without a
-  reason that the attendant chose, nor when the measured axles exceed its maximum. The order, the
-  fares and the maximums are those of the table's rows, and the axles are those in the sensor line.
-  A fix is held to the same, by the sensed class and the axles on the vehicle's latest audit line.
+  reason that the attendant chose or repeated with `/same`, nor when the measured axles exceed its
+  maximum. The order, the fares and the maximums are those of the table's rows, and the axles are
+  those in the sensor line. A fix is held to the same, by the sensed class and the axles on the
+  vehicle's latest audit line.
 - Every waiver has one of the waiver's reasons, which the attendant chose.
 - A correction, a change or a waiver is written only after a yes to that very one. Neither the yes
-  nor the reason can be left over from an earlier attempt. The end of the input is never taken for
-  an Enter or a yes.
+  nor the reason can be left over from an earlier attempt, except for the reason that `/same`
+  repeats. The end of the input is never taken for an Enter or a yes.
 - Once a line has been written, its vehicle's lines add up to the fare of its new class, or to 0.00
   if it's waived. No change gives back more than the vehicle had paid.
 - A change is written only if the vehicle still has the number of lines, the sum, the reading and
@@ -146,6 +163,8 @@ couldn't be written.
   does get charged.
 - That `/fix` reopens the id that was typed, that choosing what a vehicle already has leaves it
   unchanged, and that vehicles wait during a fix.
+- That `/same` does repeat a correction when there is one, skips the menu if that had a reason, and
+  shows the help in an empty lane.
 - That the amounts on the screen, to take and to give back, add up to the total.
 - That mending removes a last line only if a crash could have left it.
 - That at a terminal, lines that were entered before a vehicle was shown don't answer for it.
