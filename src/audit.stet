@@ -26,7 +26,7 @@ pub port Audit {
 
 // `known` is what the file held after the last turn that worked. It saves reading the file while
 // `bookmark` shows that it hasn't changed, and otherwise says which lines must still be there. A
-// turn that fails leaves no bookmark.
+// turn that fails leaves no bookmark. `corrected` is the last correction that this console wrote.
 pub type AuditFile { path: Path, known: Ledger, bookmark: io.Bookmark?, corrected: Correction? }
   // Whatever happens to the file, a line that was written or read there is never forgotten.
   claim every method { @path == old @path and @known.covers(old @known) }

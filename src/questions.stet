@@ -105,7 +105,9 @@ pub fn confirm(decision: Decision, stage: Stage) -> Bool {
 pub spec fn asks_for(lane: ClassTable, typed: Str, decision: Decision) -> Bool {
   if decision.charged is some(class) {
     lane.is_named(class, typed.trim())
-      or (commands.is_same(typed) and lane.classes.has(class) and is_repeat(class, decision.reason))
+      or (commands.is_same(typed)
+        and lane.classes.has(class)
+        and is_same_again(class, decision.reason))
   } else {
     commands.is_waive(typed)
   }
@@ -113,10 +115,11 @@ pub spec fn asks_for(lane: ClassTable, typed: Str, decision: Decision) -> Bool {
 
 // Since their last answer, the attendant has been shown the last correction. It has this class, and
 // if both have a reason, it's the same one.
-spec fn is_repeat(class: Class, reason: Reason?) -> Bool {
+spec fn is_same_again(class: Class, reason: Reason?) -> Bool {
   last Audit.last_correction returned some(correction)
-    and after Attendant.ask_class returned _ { Audit.last_correction called }
-    and Attendant.show(:same_as(correction)) called
+    and after Attendant.ask_class returned _ {
+      Audit.last_correction called and Attendant.show(:same_as(correction)) called
+    }
     and class.has_code(correction.class)
     and (reason is none or correction.reason is none or reason == correction.reason)
 }
