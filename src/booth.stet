@@ -100,6 +100,8 @@ spec fn is_settled() -> Bool {
 fn ask_and_charge(lane: ClassTable, vehicle: Vehicle) -> Outcome {
   questions.announce(:arrived(vehicle))
   loop {
+    invariant not is_settled()  // A question is asked again only if nothing has been settled.
+
     justified = match questions.ask_class(lane, vehicle, :arrival) else continue {
       :enter => questions.justify(vehicle, vehicle.sensed, none)
       :class(class, repeated) => questions.justify(vehicle, class, repeated)
