@@ -105,10 +105,10 @@ couldn't be written.
   answered. Enter charges only the sensed class, and in a fix changes nothing. A typed code gives
   only the class in the lane's table that has that code, or else the one class whose code starts
   that way. Only `/waive`, or a start of it, waives a fare.
-- `/same`, or a start of it, gives only the class of the last correction, after showing that
-  correction. If both have a reason, it's the same one. A console starts with no last correction.
-  Each charge or fix to a class other than the sensed one becomes the last, once its line has been
-  written and synced, and nothing that wasn't written does. Confirmations and waivers leave it.
+- `/same`, or a start of it, shows the last correction and gives only its class. If that correction
+  had a reason, `/same` never records a different one.
+- The last correction is the latest charge or fix, to a class other than the sensed one, whose line
+  this console has written and synced since it started.
 - A class that's earlier in the table than the sensed one, or cheaper, is never charged without a
   reason that the attendant chose or repeated with `/same`, nor when the measured axles exceed its
   maximum. The order, the fares and the maximums are those of the table's rows, and the axles are
@@ -126,8 +126,8 @@ couldn't be written.
   sensed class and its axles. It's refused for its id only if that entry has a different reading.
 - Unless a line that the feed gives is blank or is shown as NOT CHARGED, the console doesn't move on
   from it until that very reading has been written to the audit file or found there.
-- If the shift stops before the feed ends, each line that the feed says is left waiting is listed.
-  That it keeps the right lines is only tested.
+- If the console stops before the feed ends, and isn't killed by a signal, it lists the lines that
+  it holds as left waiting. That it holds the right ones is only tested.
 - A charge, a change or a waiver is shown only after its audit entry has been written and synced.
   That entry has the vehicle's id, its axles, the sensed and charged classes, the reason and the
   money that's due.
@@ -141,9 +141,13 @@ couldn't be written.
 ## Where the proofs stop
 - At the CSV library: they're about the rows that it reads, and the entry that it's given to write.
 - At the answers that the prompt library, or a line of input, gives, and at the notice that's handed
-  over to be printed. They don't cover the wording on the screen, or that it gets there.
-- At the disk. They take a sync at its word, and between totals they trust the file's identity, size
-  and times to show whether it has changed. They say nothing of a crash.
+  over to be printed. They don't cover the wording on the screen, or that it gets there. So it's
+  only tested that the menu and the y/n question show the reason, class and fare that get written.
+- At the console's copy of the audit file. A total is proved to come from the file itself. But what
+  a vehicle has paid, and whether it has already been charged or changed, come from the copy. That
+  the copy keeps up with another console, or with an edit, is only tested.
+- At the disk. They take a sync at its word, and say nothing of a crash. Between totals, the console
+  trusts the file's identity, size and times to show whether it has changed.
 - At a restart. The audit file is the only record, so a console that's started on a file that has
   lost lines, or with none, will charge those vehicles again, or not know of their changes.
 
