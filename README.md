@@ -63,6 +63,16 @@ Answers can also be piped in, one to a line, with reasons given by number:
 
 Piped answers go to the vehicles that are still uncharged, so after a restart give only the rest.
 
+## A live lane
+Before the sensors start, make a named pipe for them:
+
+    mkfifo tmp/lane
+
+Have the sensors open it for writing and keep it open. Then start the console, and restart it in the
+same way:
+
+    tmp/main --classes sample/classes.csv --sensors tmp/lane --audit tmp/live.csv
+
 ## The files
 - **`--classes`** is a CSV file with the columns `code,name,max_axles,fare`, lowest class first. An
   empty `max_axles` means any number. A fare has up to two decimal places.
