@@ -3,6 +3,7 @@
 import contextlib
 import os
 import pathlib
+import random
 import select
 import shlex
 import signal
@@ -87,4 +88,42 @@ def queue_survives_a_restart():
         assert audited() == ["2", "3", "4"]
 
 
+def no_reading_is_lost(seed):
+    """Readings come before, during and between consoles, whose sensors may be restarted too."""
+    draw = random.Random(seed)
+    written, listed = [], []
+
+    def write(counts):
+        ids = [str(len(written) + at) for at in range(draw.choice(counts))]
+        sensors.write("".join(f"{id} CAR 2\n" for id in ids).encode())
+        written.extend(ids)
+
+    with new_lane():
+        sensors = None
+        for _ in range(4):
+            with new_console() as console:
+                sensors = sensors or open_sensors()
+                write([1, 3, 500])  # The longest queue takes more than one read.
+                expect(console, "Class [CAR]:\n")
+                write([0, 1, 3])
+                unanswered = len(written) - len(audited()) - len(listed)
+                answers = draw.choices([b"\n", b"/waive\n1\ny\n"], k=draw.randrange(min(unanswered, 5)))
+                listed += finish(console, b"".join(answers) + draw.choice([b"/quit\n", b""]))
+            write([0, 1, 3])
+            if draw.random() < 0.3:
+                sensors.close()
+                sensors = None
+
+        with new_console() as console:
+            sensors = sensors or open_sensors()
+            write([1])
+            expect(console, "Class [CAR]:\n")
+            sensors.close()
+            listed += finish(console, b"\n" * len(written))
+        assert sorted(audited() + listed, key=int) == written, seed
+        assert audited() == sorted(audited(), key=int), seed
+
+
 queue_survives_a_restart()
+for seed in range(12):
+    no_reading_is_lost(seed)
