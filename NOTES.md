@@ -22,6 +22,8 @@ None.
     need. Every waiver has a reason.
 12. A change or waiver is confirmed, then written, then shown. Earlier lines are never altered.
 13. `/same` repeats only a correction that was really written, never one that was dropped.
+14. In a lane that's set up as README.md says, `/quit` and a restart lose no reading: each is
+    charged, waived, reported or listed.
 
 ## Other rules
 - A class is lower than the sensed one if it comes earlier in the lane's class table, or if its fare

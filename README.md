@@ -51,7 +51,7 @@ shown as already charged, or as already waived. Any other reading with that id i
 CHARGED, and the lane carries on.
 
 When the console stops, it lists the lines that it has taken from a pipe and not finished with,
-since a restarted console won't get them. Later lines stay in the pipe, if the sensors keep it open.
+since a restarted console won't get them. In a live lane, later lines stay in the pipe for it.
 
     LEFT WAITING: 2 HEAVY 6
     LEFT WAITING: 3 BU (cut short)
@@ -64,23 +64,27 @@ Answers can also be piped in, one to a line, with reasons given by number:
 Piped answers go to the vehicles that are still uncharged, so after a restart give only the rest.
 
 ## A live lane
-Before the sensors start, make a named pipe for them:
+Before the sensors start, make a named pipe for them, and start a process that holds it open for
+reading. That takes nothing from the pipe, but keeps the queue there while no console is running.
 
     mkfifo tmp/lane
+    nohup sleep infinity > /dev/null 2>&1 < tmp/lane &
 
-Have the sensors open it for writing and keep it open. Then start the console, and restart it in the
-same way:
+Have the sensors open the pipe for writing, keep it open, and write each line at once. Then start
+the console, and restart it in the same way:
 
     tmp/main --classes sample/classes.csv --sensors tmp/lane --audit tmp/live.csv
+
+Leave the `sleep` running until the lane closes, and then end it with `kill`. If the pipe fills up
+while there's no console, the sensors wait.
 
 ## The files
 - **`--classes`** is a CSV file with the columns `code,name,max_axles,fare`, lowest class first. An
   empty `max_axles` means any number. A fare has up to two decimal places.
 - **`--sensors`** has a line such as `1041 CAR 2` for each vehicle: an id that's unique in the
-  shift, the sensed class and the axle count. The console stops when this ends, so for a live lane
-  use a named pipe that the sensors keep open, and have them write each line at once. Of a file,
-  only the lines that it had at the start are used. If it turns out to have changed, the console
-  stops and says so, and a restart reads it again.
+  shift, the sensed class and the axle count. The console stops when this ends, so set up a live
+  lane as above. Of a file, only the lines that it had at the start are used. If it turns out to
+  have changed, the console stops and says so, and a restart reads it again.
 - **`--audit`** is a CSV file with a line for each charge, change and waiver, and times in UTC. A
   line's fare is the money that moved, so a vehicle has paid the sum of its lines. A waiver has no
   class.
@@ -106,6 +110,9 @@ couldn't be written.
 - Charging goes on when the output can't be written.
 - A console that's ended by a signal can't give the LEFT WAITING list. Ctrl-C is a signal in an
   empty lane, or at a plain question.
+- Without the process that holds a live lane's pipe open, a restart can lose the queue. Sensors that
+  write while no console is running get SIGPIPE or an error, and that reading is lost. Once they die
+  or close the pipe, so are all the lines that were in it. None of those is charged or listed.
 - If the sensors finish a line that was listed as cut short, the next console takes the rest of it
   for a whole line. So if they pause between `10` and `42 CAR 2` while the console is restarted, it
   asks about vehicle 42. Sensors that write each line at once never cause this.
@@ -184,6 +191,7 @@ couldn't be written.
 - That at a terminal, lines that were entered before a vehicle was shown don't answer for it.
 - That every line taken from a pipe is charged, reported or listed, in order, and that the pipe is
   left at the start of a line, even after a kill.
+- That in a live lane that's set up by the commands above, `/quit` and a restart lose no reading.
 - That a feed file that's rewritten gives no reading that it didn't have at the start.
 - That a keyboard or a feed that fails during a shift stops the console, and charges nothing more.
   So does a feed file that has changed by its end, or a pipe that ends in the middle of a line.
