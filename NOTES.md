@@ -24,6 +24,7 @@ None.
 13. `/same` repeats only a correction that was really written, never one that was dropped.
 14. In a lane that's set up as README.md says, `/quit` and a restart lose no reading: each is
     charged, waived, reported or listed.
+15. A reading is never taken for an answer.
 
 ## Other rules
 - A class is lower than the sensed one if it comes earlier in the lane's class table, or if its fare

@@ -84,7 +84,9 @@ while there's no console, the sensors wait.
 - **`--sensors`** has a line such as `1041 CAR 2` for each vehicle: an id that's unique in the
   shift, the sensed class and the axle count. The console stops when this ends, so set up a live
   lane as above. Of a file, only the lines that it had at the start are used. If it turns out to
-  have changed, the console stops and says so, and a restart reads it again.
+  have changed, the console stops and says so, and a restart reads it again. It can't be the pipe,
+  the file or the terminal that the answers come from, under any name, or the console doesn't start.
+  With `/dev/null` it just shows the total, whatever the input is.
 - **`--audit`** is a CSV file with a line for each charge, change and waiver, and times in UTC. A
   line's fare is the money that moved, so a vehicle has paid the sum of its lines. A waiver has no
   class.
@@ -195,6 +197,7 @@ couldn't be written.
 - That a feed file that's rewritten gives no reading that it didn't have at the start.
 - That a keyboard or a feed that fails during a shift stops the console, and charges nothing more.
   So does a feed file that has changed by its end, or a pipe that ends in the middle of a line.
+- That the console doesn't start with the sensors on standard input.
 - The command line and its exit codes, splitting the feed into lines, Tab completion, turning keys
   into answers, and the wording on the screen. Whole shifts are compared with a simple model, and
   some are run at a real terminal.

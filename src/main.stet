@@ -41,13 +41,25 @@ fn report(exit_code: u8, message: Str) -> u8 {
   io.report(exit_code, "booth: {system.unquoted_line(message)}")
 }
 
+// Whether reading this would take the attendant's answers. /dev/null has none to take, and /dev/tty
+// is a file of its own that stands for the terminal.
+fn is_standard_input(path: Path) -> Bool {
+  if io.is_same_file(path, "/dev/null") { return false }
+  io.is_same_file(path, "/dev/stdin")
+    or (io.is_same_file(path, "/dev/tty") and Terminal.is_terminal(:input))
+}
+
 fn main() -> u8 {
   options = cli.read<Options>("booth") catch e { return cli.report(e) }
   lane = ClassTable.parse(io.read_text(options.classes.path())) catch e {
     return report(2, "can't use the class table: {e}")
   }
 
-  var feed = Feed.open(options.sensors.path()) catch e {
+  sensors = options.sensors.path()
+  var feed = {
+    if is_standard_input(sensors) { return report(2, "the sensors can't be on standard input") }
+    Feed.open(sensors)
+  } catch e {
     return report(2, "can't read the sensors: {e}")
   }
 

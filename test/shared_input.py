@@ -103,4 +103,8 @@ for holding in [in_pipe, in_socket, in_named_pipe, in_file, in_removed_file, at_
 
 expect_total("/dev/null", "0.00 from 0 vehicles", stdin=subprocess.DEVNULL)
 expect_total("/dev/null", "0.00 from 0 vehicles", preexec_fn=lambda: os.close(0))
-expect_total("feed", "0.00 from 0 vehicles", preexec_fn=lambda: os.close(0))
+assert b"can't read the attendant's answer" in run("feed", preexec_fn=lambda: os.close(0)).stderr
+
+with open("shift.csv", "w") as audit:
+    audit.write("time,vehicle,axles,sensed,charged,reason,fare\n2027-01-07T10:08:45.701414Z,1,2,CAR,CAR,,3.00\n")
+expect_total("/dev/null", "3.00 from 1 vehicle", input=b"")
