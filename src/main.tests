@@ -5,7 +5,9 @@ import server/scenarios {
   wait, write_file,
 }
 import ./ledger
-import ./scenes { arguments, audited, help, totals, with_feed, write_audit }
+import ./scenes {
+  arguments, audited, help, lower_class_menu, output_for, totals, with_feed, write_audit,
+}
 
 test "a shift through a pipe" with scenarios {
   with_feed("1 CAR 2\n\n2 TRUCK 3\n", () => {
@@ -46,6 +48,49 @@ test "the end of the input isn't an answer, and a restart picks up at that vehic
     expect run_command(arguments, input: "\n").stdout
       .starts_with("{help}\nVehicle 1 was already charged 3.00 as CAR\nVehicle 2: ")
     expect audited() == ["1,2,CAR,CAR,,3.00", "2,2,BUS,BUS,,6.00"]
+  })
+}
+
+test "blanks with no line break are just the end of the input, but a last y is a yes"
+    with scenarios {
+  with_feed("1 CAR 2\n2 TRUCK 3\n3 CAR 2\n", () => {
+    second = "Vehicle 2: sensed TRUCK (Rigid truck), 3 axles, fare 9.00\nClass [TRUCK]:"
+    repeat = "{help}\nVehicle 1 was already charged 3.00 as CAR"
+    expect output_for("\n    ") == """
+      {help}
+      Vehicle 1: sensed CAR (Car), 2 axles, fare 3.00
+      Class [CAR]:
+      Charged 3.00: vehicle 1 as CAR
+      {second}
+      Shift total: 3.00 from 1 vehicle
+
+      """
+    expect output_for("\r") == "{repeat}\n{second}\nShift total: 3.00 from 1 vehicle\n"
+    expect audited() == ["1,2,CAR,CAR,,3.00"]
+
+    expect output_for("  \r\nbus\ny") == """
+      {repeat}
+      {second}
+      Charged 9.00: vehicle 2 as TRUCK
+      Vehicle 3: sensed CAR (Car), 2 axles, fare 3.00
+      Class [CAR]:
+      Charge 6.00 as BUS (Bus or coach) instead of 3.00 as CAR? [y/n]
+      Charged 6.00: vehicle 3 as BUS, sensed CAR
+      Shift total: 18.00 from 3 vehicles
+
+      """
+    expect audited() == ["1,2,CAR,CAR,,3.00", "2,3,TRUCK,TRUCK,,9.00", "3,2,CAR,BUS,,6.00"]
+  })
+}
+
+test "blanks with no line break don't leave a fix, or go back from the menu" with scenarios {
+  with_feed("1 TRUCK 2\n2 CAR 2\n", () => {
+    expect output_for("car\n  ")
+      .ends_with("{lower_class_menu}\nShift total: 0.00 from 0 vehicles\n")
+    expect audited().is_empty()
+    expect output_for("\n/fix\n\t")
+      .ends_with("New class [Enter to leave it]:\nShift total: 9.00 from 1 vehicle\n")
+    expect audited() == ["1,2,TRUCK,TRUCK,,9.00"]
   })
 }
 

@@ -1,0 +1,68 @@
+#!/usr/bin/env python3
+"""Types at the built program through a real terminal, which holds and splits keys in its own way."""
+import contextlib
+import os
+import pty
+import select
+import subprocess
+import time
+
+with open("classes.csv", "w") as table:
+    table.write("code,name,max_axles,fare\nCAR,Car,2,3.00\nBUS,Bus,3,6.00\nTRUCK,Rigid truck,4,9.00\n")
+
+
+class Console:
+    def __init__(self, process, screen, sensors):
+        self.process, self.screen, self.sensors = process, screen, sensors
+
+    def expect(self, text):
+        """Reads the screen until the text appears."""
+        seen = b""
+        deadline = time.monotonic() + 30
+        while text.encode() not in seen:
+            is_ready, _, _ = select.select([self.screen], [], [], max(deadline - time.monotonic(), 0))
+            assert is_ready, f"expected {text!r}, but got {seen!r}"
+            seen += os.read(self.screen, 1)
+
+    def press(self, keys, text):
+        """The keys arrive together."""
+        os.write(self.screen, keys.encode())
+        self.expect(text)
+
+    def sense(self, reading, text):
+        os.write(self.sensors, f"{reading}\n".encode())
+        self.expect(text)
+
+
+@contextlib.contextmanager
+def shift(readings, audited, term="xterm"):
+    """Starts a console at its first question, and afterward checks the audit file."""
+    os.mkfifo("lane")
+    sensors = os.open("lane", os.O_RDWR)
+    screen, terminal = pty.openpty()
+    process = subprocess.Popen(
+        [os.environ["PROGRAM"], "--classes", "classes.csv", "--sensors", "lane", "--audit", "shift.csv"],
+        stdin=terminal,
+        stdout=terminal,
+        stderr=terminal,
+        env={**os.environ, "TERM": term},
+    )
+    try:
+        console = Console(process, screen, sensors)
+        console.sense("\n".join(readings), "Class [")
+        yield console
+    finally:
+        process.kill()
+        process.wait()
+        for descriptor in [sensors, screen, terminal]:
+            os.close(descriptor)
+        os.remove("lane")
+    with open("shift.csv") as audit:
+        assert [line.split(",", 1)[1] for line in audit.read().splitlines()[1:]] == audited
+    os.remove("shift.csv")
+
+
+# The first Ctrl-D hands over the space, and the second ends the input.
+with shift(["1 CAR 2"], [], "dumb") as console:
+    console.press(" \x04\x04", "Shift total: 0.00 from 0 vehicles")
+    assert console.process.wait(30) == 0
