@@ -94,6 +94,25 @@ test "blanks with no line break don't leave a fix, or go back from the menu" wit
   })
 }
 
+table Blank | text: Str {
+  space     | " "
+  tab       | "\t"
+  cr        | "\r"
+  vertical  | "\u{b}"
+  no_break  | "\u{a0}"
+  mark      | "\u{feff}"
+}
+
+test "at any question, ending the input in blanks changes nothing" (blanks: List<Blank>)
+    with scenarios {
+  with_feed("1 BUS 2\n2 BUS 2\n", () => {
+    answers = each("", "\n", "car\n", "truck\n", "/waive\n", "\n/fix\n")
+    plain = (output_for(answers), audited())
+    remove_file("shift.csv")
+    expect (output_for(answers + blanks.map(blank => copy blank.text).join("")), audited()) == plain
+  })
+}
+
 test "a feed that an editor saved is read to its last line" with scenarios {
   with_feed("\u{feff}1 CAR 2\r\n\r\n2 BUS 3", () => {
     expect run_command(arguments, input: "\n\n").exit_code == 0

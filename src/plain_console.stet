@@ -54,10 +54,13 @@ fn ask(question: Str) -> Text {
 }
 
 pub fn read_line() -> Text {
-  // The end of the input, or a failure, is never taken for an Enter.
+  // An answer is a line of the input, and a failure never gives one.
   claim if succeeds {
     last io.read_stdin_line returned some(bytes) and result == bytes.trim().utf8_lossy()
   }
+
+  // A blank answer is an Enter, so it takes a line break. The end of the input won't do.
+  claim if succeeds and result.is_blank() { last Stdin.read returned :ok(bytes) and bytes == "\n" }
 
   line = io.read_stdin_line(system.no_limit) catch e { fail Stop.input_failed("{e}") }
   (line else fail Stop.closed).trim().utf8_lossy()
