@@ -61,7 +61,8 @@ Answers can also be piped in, one to a line, with reasons given by number:
     printf '\nbus\n1\ny\ncartr\ny\n' |
       tmp/main --classes sample/classes.csv --sensors sample/sensors.txt --audit tmp/piped.csv
 
-Piped answers go to the vehicles that are still uncharged, so after a restart give only the rest.
+Piped answers go to the vehicles that are still uncharged, so after a restart give only the rest. A
+last answer needs no line break, unless it's blank: then it's just the end of the input.
 
 ## A live lane
 Before the sensors start, make a named pipe for them, and start a process that holds it open for
@@ -136,7 +137,10 @@ couldn't be written.
 - Every waiver has one of the waiver's reasons, which the attendant chose.
 - A correction, a change or a waiver is written only after a yes to that very one. Neither the yes
   nor the reason can be left over from an earlier attempt, except for the reason that `/same`
-  repeats. The end of the input is never taken for an Enter or a yes.
+  repeats.
+- In piped answers and at the plain questions, a blank line is an Enter only if it has its line
+  break, and only a line that says `y` or `yes` is a yes. At a terminal's own questions, an answer
+  is only ever one that the prompt library gave. What it does at the input's end is only tested.
 - Once a line has been written, its vehicle's lines add up to the fare of its new class, or to 0.00
   if it's waived. No change gives back more than the vehicle had paid.
 - A change is written only if the vehicle still has the number of lines, the sum, the reading and
@@ -159,8 +163,8 @@ couldn't be written.
 
 ## Where the proofs stop
 - At the CSV library: they're about the rows that it reads, and the entry that it's given to write.
-- At the answers that the prompt library, or a line of input, gives, and at the notice that's handed
-  over to be printed. They don't cover the wording on the screen, or that it gets there. So it's
+- At the prompt library's answers, or the bytes of the input, and at the notice that's handed over
+  to be printed. They don't cover the wording on the screen, or that it gets there. So it's
   only tested that the menu and the y/n question show the reason, class and fare that get written.
 - At the console's copy of the audit file. A total is proved to come from the file itself. But what
   a vehicle has paid, and whether it has already been charged or changed, come from the copy. That

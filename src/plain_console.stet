@@ -56,12 +56,52 @@ fn ask(question: Str) -> Text {
 pub fn read_line() -> Text {
   // An answer is a line of the input, and a failure never gives one.
   claim if succeeds {
-    last io.read_stdin_line returned some(bytes) and result == bytes.trim().utf8_lossy()
+    last read_raw_line returned line
+      and result == (line.strip_prefix(byte_order_mark) else line).trim().utf8_lossy()
   }
 
   // A blank answer is an Enter, so it takes a line break. The end of the input won't do.
   claim if succeeds and result.is_blank() { last Stdin.read returned :ok(bytes) and bytes == "\n" }
 
-  line = io.read_stdin_line(system.no_limit) catch e { fail Stop.input_failed("{e}") }
-  (line else fail Stop.closed).trim().utf8_lossy()
+  line = read_raw_line()
+  answer = (line.strip_prefix(byte_order_mark) else line).trim().utf8_lossy()
+  if answer.is_blank() and line.last() != '\n' { fail Stop.closed }
+  answer
+}
+
+const byte_order_mark: Str = "\u{feff}"
+
+// Returns the next line with its line break, or else all that's left. It reads no further.
+fn read_raw_line() -> List<u8> {
+  claim if succeeds {
+    result == read_byte.calls.filter_map(call => try call.result)
+  }
+
+  claim if succeeds { result.last() == '\n' or last read_byte returned none }
+
+  var line = List<u8>()
+  while line.last() != '\n' and read_byte() is some(byte) { line.push(byte) }
+  line
+}
+
+// Returns none at the end of the input.
+fn read_byte() -> u8? {
+  claim if succeeds {
+    if result is some(byte) {
+      last Stdin.read returned :ok([byte])
+    } else {
+      last Stdin.read returned :closed
+    }
+  }
+
+  reason: system.FsError = match Stdin.read(1) {
+    :ok([byte]) => return byte
+    :closed => return none
+    :failed(reason) => reason
+    :timed_out => :busy
+    :canceled => :canceled
+    :ok(_) | :malformed => :other
+  }
+
+  fail Stop.input_failed("{io.Error { path: "standard input", reason }}")
 }
