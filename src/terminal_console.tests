@@ -115,6 +115,17 @@ test "an answer that's typed again doesn't charge the next vehicle" with scenari
   })
 }
 
+test "a half-typed line that comes with an Enter is kept for the next vehicle" with scenarios {
+  at_terminal("1 TRUCK 2\n2 TRUCK 2\n", "", console => {
+    press(console, "car\r", "Reason")
+    press(console, "\r", "[y/n]")
+    press(console, "y\r/same", "Class [TRUCK]: /same")
+    press(console, "\r", "Same as vehicle 1")
+    press(console, "y\r", "Charged 3.00: vehicle 2")
+    expect audited() == ["1,2,TRUCK,CAR,height_misread,3.00", "2,2,TRUCK,CAR,height_misread,3.00"]
+  })
+}
+
 table EarlyKeys | typed: Str {
   enter         | "\r"
   space         | " "

@@ -66,3 +66,22 @@ def shift(readings, audited, term="xterm"):
 with shift(["1 CAR 2"], [], "dumb") as console:
     console.press(" \x04\x04", "Shift total: 0.00 from 0 vehicles")
     assert console.process.wait(30) == 0
+
+# What comes with the Enter that charges a vehicle is kept for the next one.
+LOWERED = ["1,2,TRUCK,CAR,height_misread,3.00", "2,2,TRUCK,CAR,height_misread,3.00"]
+with shift(["1 TRUCK 2", "2 TRUCK 2"], LOWERED) as console:
+    console.press("car\r", "Supervisor")
+    console.press("\r", "[y/n]")
+    console.press("y\r/same", "Class [TRUCK]")
+    console.press("\r", "Same as vehicle 1")
+    console.expect("Charge 3.00 as CAR")
+    console.press("y\r", "Charged 3.00: vehicle 2")
+
+# It's kept through an empty lane too, whether it's finished there or at the next vehicle.
+for is_lane_empty in [False, True]:
+    with shift(["1 CAR 2"], ["1,2,CAR,CAR,,3.00"]) as console:
+        console.press("\r/tot", "Waiting for a vehicle.")
+        if not is_lane_empty:
+            console.sense("2 TRUCK 2", "Class [TRUCK]")
+        console.press("al\r", "Shift total: 3.00 from 1 vehicle")
+        console.expect("Waiting for a vehicle." if is_lane_empty else "Class [TRUCK]")
