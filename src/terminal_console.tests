@@ -152,6 +152,48 @@ test "nothing that's typed before a vehicle is shown answers for it" (early: Typ
   })
 }
 
+// What's typed at a bus that isn't an Enter for the sensed class, and what its Enter should show.
+table Line | typed: Str | shown: Str {
+  lower    | "car"      | "Supervisor's instruction"
+  higher   | "heavy"    | "Charge 14.00 as HEAVY"
+  tabbed   | "h\t"      | "Charge 14.00 as HEAVY"
+  edited   | "x\u{7f}h" | "Charge 14.00 as HEAVY"
+  unknown  | "xmoto"    | "No such class"
+  total    | "/total"   | "Shift total"
+  waive    | "/waive"   | "Emergency vehicle"
+  quit     | "/quit"    | "Shift total"
+}
+
+// Types `ahead` together with the start of the line, and the rest of the line a second later.
+fn expect_whole_line(console: HostProcess, ahead: Str, line: Line, cut: u8) {
+  at = Int(cut) % (line.typed.size + 1)
+  press(console, "{ahead}{line.typed[..at]}", "Class [BUS]")
+  before = audited()
+  press(console, "{line.typed[at..]}\r", line.shown)
+  expect audited() == before
+}
+
+// The ways for vehicle 2 to be shown: the answers that come first, and then the last one.
+table Approach | first: Str | last: Str {
+  charge       | ""         | "\r"
+  correction   | "truck\r"  | "y\r"
+  refused_fix  | "\r"       | "/fix 9\r"
+}
+
+test "however much of a line is typed before a vehicle is shown, its Enter acts on all of it" (
+  approach: Approach,
+  early: TypedAhead,
+  line: Line,
+  cut: u8,
+) with scenarios {
+  at_terminal("1 CAR 2\n2 BUS 2\n", "", console => {
+    press(console, approach.first, "Vehicle 1")
+    dropped = early.map(keys => "{keys.typed}\r").join("")
+    expect_whole_line(console, "{approach.last}{dropped}", line, cut)
+    expect audited().size == 1
+  })
+}
+
 test "Ctrl-C or Ctrl-D at any question closes the console, and charges nothing" with scenarios {
   at_terminal("1 BUS 2\n", "", console => {
     (keys, question) = each(("", "Class"), ("car\r", "Reason"), ("heavy\r", "[y/n]"))

@@ -1,6 +1,7 @@
 #!/usr/bin/env python3
 """Types at the built program through a real terminal, which holds and splits keys in its own way."""
 import contextlib
+import itertools
 import os
 import pty
 import select
@@ -85,3 +86,23 @@ for is_lane_empty in [False, True]:
             console.sense("2 TRUCK 2", "Class [TRUCK]")
         console.press("al\r", "Shift total: 3.00 from 1 vehicle")
         console.expect("Waiting for a vehicle." if is_lane_empty else "Class [TRUCK]")
+
+# Wherever the line is split, and whatever comes before or between its parts, it's the same line.
+# Ctrl-D makes a terminal hand over half a line too.
+for term, cut, before, between in itertools.product(
+    ["xterm", "dumb"], [1, 6], ["", "\rbus\r"], [None, "2 VAN 2", "2 TRUCK 2"]
+):
+    with shift(["1 CAR 2"], ["1,2,CAR,CAR,,3.00"], term) as console:
+        push = "\x04" if term == "dumb" else ""
+        console.press(f"\r{before}{'/total'[:cut]}{push}", "Waiting for a vehicle.")
+        time.sleep(0.1)
+        if between:
+            console.sense(between, "Class [TRUCK]" if "TRUCK" in between else "NOT CHARGED")
+        console.press(f"{'/total'[cut:]}\r", "Shift total: 3.00 from 1 vehicle")
+
+# In an empty lane, what was typed ahead can still be edited, and a whole command is run.
+with shift(["1 CAR 2"], ["1,2,CAR,CAR,,3.00"]) as console:
+    console.press("\r/total\r/qx\x7fuix", "Shift total: 3.00 from 1 vehicle")
+    console.expect("/quix")
+    console.press("\x7ft\r", "Shift total: 3.00 from 1 vehicle")
+    assert console.process.wait(30) == 0
