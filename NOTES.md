@@ -25,6 +25,7 @@ None.
 14. In a lane that's set up as README.md says, `/quit` and a restart lose no reading: each is
     charged, waived, reported or listed.
 15. A reading is never taken for an answer.
+16. The attendant's Enter never charges the sensed class in place of something else that they typed.
 
 ## Other rules
 - A class is lower than the sensed one if it comes earlier in the lane's class table, or if its fare
@@ -59,7 +60,8 @@ None.
   prompt that it came from, and forgets the reason.
 - At a terminal, a line that was entered before a vehicle was shown is dropped, so it can't answer
   for that vehicle. That goes for one that's reopened or shown again, too. A half-typed line is
-  kept. One with `TERM=dumb` gets the plain questions.
+  kept, however soon it follows an Enter, and even through an empty lane. A whole command that's
+  typed ahead of an empty lane is run. A terminal with `TERM=dumb` gets the plain questions.
 - Ctrl-C or Ctrl-D at a question, or the end of piped answers, acts as `/quit`. In an empty lane or
   at a plain question, Ctrl-C ends the console without showing the total.
 - A sensor line that's malformed or has an unknown class is shown as NOT CHARGED, gets no audit

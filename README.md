@@ -46,6 +46,9 @@ does, without asking for the reason again.
 So a lower class is still refused if this vehicle has too many axles, and it shows the menu if the
 last correction had no reason. A higher class is recorded with no reason.
 
+At a terminal you can type ahead. Whole lines that were entered before a vehicle was shown are
+dropped, but a half-typed line is kept, and its own Enter acts on all of it.
+
 A reading with the id, the class and the axles of one that has been charged is a repeat, and is
 shown as already charged, or as already waived. Any other reading with that id is shown as NOT
 CHARGED, and the lane carries on.
@@ -113,6 +116,8 @@ couldn't be written.
 - Charging goes on when the output can't be written.
 - A console that's ended by a signal can't give the LEFT WAITING list. Ctrl-C is a signal in an
   empty lane, or at a plain question.
+- Keys that arrive with the Enter that empties the lane aren't shown until the next question, and a
+  later Backspace can't erase them before then. They're still the start of your next line.
 - Without the process that holds a live lane's pipe open, a restart can lose the queue. Sensors that
   write while no console is running get SIGPIPE or an error, and that reading is lost. Once they die
   or close the pipe, so are all the lines that were in it. None of those is charged or listed.
@@ -194,7 +199,8 @@ couldn't be written.
   shows the help in an empty lane.
 - That the amounts on the screen, to take and to give back, add up to the total.
 - That mending removes a last line only if a crash could have left it.
-- That at a terminal, lines that were entered before a vehicle was shown don't answer for it.
+- That at a terminal, lines that were entered before a vehicle was shown don't answer for it, and
+  that a half-typed line is kept whole.
 - That every line taken from a pipe is charged, reported or listed, in order, and that the pipe is
   left at the start of a line, even after a kill.
 - That in a live lane that's set up by the commands above, `/quit` and a restart lose no reading.

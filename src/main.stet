@@ -8,6 +8,7 @@ import ./booth
 import ./classes { ClassTable }
 import ./feed { Feed }
 import ./fix
+import ./keyboard { Keyboard, Keys, PendingKeys }
 import ./shift
 import ./terminal_console { TerminalConsole }
 
@@ -67,7 +68,10 @@ fn main() -> u8 {
     return report(2, "can't use the audit file: {e}")
   }
 
-  with Audit = take audit_file, Attendant = TerminalConsole.new(lane) {
+  with Audit = take audit_file,
+      PendingKeys = Keys.new(),
+      Stdin = Keyboard {},
+      Attendant = TerminalConsole.new(lane) {
     bad_readings = shift.run(lane, edit feed) catch why { return report(3, "{why}") }
     if bad_readings == 0 { return 0 }
     report(1, "{bad_readings.with_noun("reading", "readings")} couldn't be used")

@@ -10,11 +10,15 @@ import extra/term_ui
 import ./attendant { Attendant, Notice, Stage, Stop }
 import ./classes { ClassTable }
 import ./commands
+import ./keyboard { PendingKeys }
 import ./plain_console
 import ./rules { Decision, Purpose, Vehicle }
 
 // Keys that come this soon after a vehicle is shown were pressed before anyone could read it.
 const reaction_time = 50ms
+
+const ctrl_c: u8 = 3
+const ctrl_d: u8 = 4
 
 // `has_keyboard` is found out once, since a terminal that has hung up looks like a pipe.
 pub type TerminalConsole { lane: ClassTable, has_keyboard: Bool }
@@ -24,16 +28,10 @@ pub fn TerminalConsole.new(take lane: ClassTable) -> TerminalConsole {
 }
 
 pub TerminalConsole is Attendant {
-  // Between questions, a terminal hands over only whole lines, so a half-typed command is kept.
   fn drop_typed_lines(self) -> Attendant.drop_typed_lines {
     if not @has_keyboard { return :dropped }  // Piped answers are all given in advance.
-    loop {
-      keys = tasks.limit_waits(reaction_time, () => io.read_stdin_chunk()) catch e {
-        return if e.reason is :busy { :dropped } else { :stopped(:input_failed("{e}")) }
-      }
-
-      if keys is none { return :stopped(:closed) }
-    }
+    drop_lines(reaction_time) catch why { return :stopped(why) }
+    :dropped
   }
 
   fn ask_class(self, vehicle: Vehicle, stage: Stage) -> Attendant.ask_class {
@@ -89,20 +87,57 @@ pub TerminalConsole is Attendant {
     if answer else return plain_console.confirm(decision, stage) { :yes } else { :no }
   }
 
-  // This leaves the editing to the terminal, which keeps a half-typed command if a vehicle arrives.
-  // Otherwise the Enter that ends the command would confirm that vehicle.
+  // A half-typed command is kept if a vehicle arrives. Otherwise the Enter that ends the command
+  // would confirm that vehicle.
   fn listen(self) -> Attendant.listen {
     if not @has_keyboard {
       _ = tasks.sleep(forever)  // Piped lines are the answers for vehicles that are still to come.
       return :canceled
     }
 
-    :typed(plain_console.read_line() catch why {
+    PendingKeys.begin_line()
+    :typed(read_in_empty_lane() catch why {
+      PendingKeys.put_back()
       return if tasks.is_canceled() { :canceled } else { :stopped(why) }
     })
   }
 
   fn show(self, notice: Notice) { Console.print("{notice}") }
+}
+
+// Reads until the keyboard has been quiet for this long, and keeps only a half-typed line.
+fn drop_lines(quiet_time: Duration) {
+  PendingKeys.begin_line()
+  loop {
+    keys = tasks.limit_waits(quiet_time, () => io.read_stdin_chunk()) catch e {
+      if e.reason is :busy { break }
+      fail Stop.input_failed("{e}")
+    }
+
+    if keys is none { fail Stop.closed }
+  }
+
+  PendingKeys.drop_lines()
+  PendingKeys.put_back()
+}
+
+// This leaves the editing to the terminal, except of keys that were typed ahead at a question.
+// Those come all at once, and just as they were pressed.
+fn read_in_empty_lane() -> Text {
+  keys = (io.read_stdin_chunk() catch e { fail Stop.input_failed("{e}") }) else fail Stop.closed
+  if keys.has(ctrl_c) or keys.first() == ctrl_d { fail Stop.closed }
+  PendingKeys.put_back()
+
+  var line = ""
+  for key in plain_console.read_line().chars {
+    match key {
+      '\u{7f}' | '\u{8}' => _ = line.pop()  // Backspace
+      '\u{15}' => line.clear()              // Ctrl-U
+      else => line.push_char(key)
+    }
+  }
+
+  line
 }
 
 // Returns none if the question can't be asked at a terminal.
