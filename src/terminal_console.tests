@@ -126,6 +126,16 @@ test "a half-typed line that comes with an Enter is kept for the next vehicle" w
   })
 }
 
+test "a class that's typed after an Enter too many is kept" with scenarios {
+  at_terminal("1 TRUCK 2\n", "", console => {
+    press(console, "/total\r\rbus", "Class [TRUCK]: bus")
+    press(console, "\r", "Supervisor's instruction")
+    press(console, "\r", "[y/n]")
+    press(console, "y\r", "Charged 6.00")
+    expect audited() == ["1,2,TRUCK,BUS,height_misread,6.00"]
+  })
+}
+
 table EarlyKeys | typed: Str {
   enter         | "\r"
   space         | " "

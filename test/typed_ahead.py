@@ -105,3 +105,11 @@ for keys in ["/qx\x7fuit\r", "bus\x15/quit\r", "bus\r/quit\r", "bus\x03", "\x04"
     with shift(["1 CAR 2"], ["1,2,CAR,CAR,,3.00"]) as console:
         console.press(f"\r{keys}", "Shift total: 3.00 from 1 vehicle")
         assert console.process.wait(30) == 0
+
+# An Enter too many is ignored, and what's typed after it is kept.
+with shift(["1 TRUCK 2"], ["1,2,TRUCK,BUS,height_misread,6.00"]) as console:
+    console.press("/total\r\rbus", "Shift total")
+    console.expect("Class [TRUCK]")
+    console.press("\r", "Supervisor")
+    console.press("\r", "[y/n]")
+    console.press("y\r", "Charged 6.00")
