@@ -204,6 +204,64 @@ test "however much of a line is typed before a vehicle is shown, its Enter acts 
   })
 }
 
+// The ways back to the same vehicle's class prompt.
+table Detour | first: Str | last: Str {
+  help       | ""         | "/\r"
+  unknown    | ""         | "van\r"
+  ambiguous  | ""         | "ca\r"
+  no_repeat  | ""         | "/same\r"
+  declined   | "truck\r"  | "n\r"
+}
+
+type ExtraEnters = Int where 0 <= it <= 3
+
+test "however many Enters come before a line, they're ignored, and its own acts on all of it" (
+  detour: Detour,
+  extra: ExtraEnters,
+  line: Line,
+  cut: u8,
+) with scenarios {
+  at_terminal("1 BUS 2\n", "", console => {
+    press(console, detour.first, "Vehicle 1")
+    expect_whole_line(console, detour.last + each("\r", "\n").repeat(extra), line, cut)
+    expect audited().is_empty()
+  })
+}
+
+test "a whole line after an Enter too many is kept too" with scenarios {
+  at_terminal("1 TRUCK 3\n", "", console => {
+    press(console, "car\r\rheavy\r\ry\r", "Charged 14.00")
+    expect audited() == ["1,3,TRUCK,HEAVY,,14.00"]
+  })
+}
+
+test "after an early Enter, the menu keeps a half-typed line, and drops whole ones" with scenarios {
+  at_terminal("1 BUS 2\n", "", console => {
+    press(console, "/waive\r\r{each("", "y\r")}emer", "Emergency vehicle")
+    expect not screen(console).contains("[y/n]")
+    press(console, "\r", "[y/n]")
+    press(console, "y\r", "Waived vehicle 1")
+    expect audited() == ["1,2,BUS,,emergency,0.00"]
+  })
+}
+
+test "an Enter that's held down answers no later question, and what follows it is kept"
+    with scenarios {
+  at_terminal("1 BUS 2\n", "", console => {
+    (answer, next, shown) = each(("/total", "/waive", "Emergency"), ("car", "perm", "[y/n]"))
+    console.type_text(answer)
+    for _ in 0..20 {
+      console.type_text("\r")
+      wait(30ms)
+    }
+
+    press(console, next, next)
+    expect not screen(console).contains(shown)
+    press(console, "\r", shown)
+    expect audited().is_empty()
+  })
+}
+
 test "Ctrl-C or Ctrl-D at any question closes the console, and charges nothing" with scenarios {
   at_terminal("1 BUS 2\n", "", console => {
     (keys, question) = each(("", "Class"), ("car\r", "Reason"), ("heavy\r", "[y/n]"))
