@@ -26,6 +26,7 @@ None.
     charged, waived, reported or listed.
 15. A reading is never taken for an answer.
 16. The attendant's Enter never charges the sensed class in place of something else that they typed.
+    A whole line that was entered before the vehicle was shown isn't an answer for it.
 
 ## Other rules
 - A class is lower than the sensed one if it comes earlier in the lane's class table, or if its fare
@@ -62,6 +63,9 @@ None.
   for that vehicle. That goes for one that's reopened or shown again, too. A half-typed line is
   kept, however soon it follows an Enter, and even through an empty lane. A whole command that's
   typed ahead of an empty lane is run. A terminal with `TERM=dumb` gets the plain questions.
+- An Enter too many is ignored at any of a terminal's own questions, and so is one that's held down.
+  But at the reasons menu it may have been meant to choose, so there the whole lines that follow it
+  are dropped too, and only a half-typed one is kept.
 - Ctrl-C or Ctrl-D at a question, or the end of piped answers, acts as `/quit`. In an empty lane or
   at a plain question, Ctrl-C ends the console without showing the total.
 - A sensor line that's malformed or has an unknown class is shown as NOT CHARGED, gets no audit

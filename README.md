@@ -47,7 +47,8 @@ So a lower class is still refused if this vehicle has too many axles, and it sho
 last correction had no reason. A higher class is recorded with no reason.
 
 At a terminal you can type ahead. Whole lines that were entered before a vehicle was shown are
-dropped, but a half-typed line is kept, and its own Enter acts on all of it.
+dropped, but a half-typed line is kept, and its own Enter acts on all of it. An Enter too many, which
+comes before its question is on the screen, is ignored, and what you type after it is kept.
 
 A reading with the id, the class and the axles of one that has been charged is a repeat, and is
 shown as already charged, or as already waived. Any other reading with that id is shown as NOT
@@ -200,7 +201,7 @@ couldn't be written.
 - That the amounts on the screen, to take and to give back, add up to the total.
 - That mending removes a last line only if a crash could have left it.
 - That at a terminal, lines that were entered before a vehicle was shown don't answer for it, and
-  that a half-typed line is kept whole.
+  that a half-typed line is kept whole, even after an Enter too many.
 - That every line taken from a pipe is charged, reported or listed, in order, and that the pipe is
   left at the start of a line, even after a kill.
 - That in a live lane that's set up by the commands above, `/quit` and a restart lose no reading.

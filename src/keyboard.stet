@@ -8,7 +8,7 @@ import tasks
 // `taken` is what has been read since the line began, and `unread` comes before any new input.
 pub type Keys { taken: List<u8> = [], unread: Deque<u8> = Deque() }
 
-pub shared port PendingKeys = Keys { begin_line, drop_lines, put_back, next, record }
+pub shared port PendingKeys = Keys { begin_line, drop_lines, put_back, put_first, next, record }
 
 pub fn Keys.new() -> Keys { Keys {} }
 
@@ -27,16 +27,18 @@ pub fn Keys.drop_lines(edit self) {
 // Has what's been read of the line be read again, with each Enter as the LF that any reader knows.
 pub fn Keys.put_back(edit self) {
   while @taken.pop() is some(key) {
-    @unread.push_front(if is_enter(key) { '\n' } else { key })
+    @put_first(if is_enter(key) { '\n' } else { key })
   }
 }
+
+pub fn Keys.put_first(edit self, key: u8) { @unread.push_front(key) }
 
 fn Keys.next(edit self) -> u8? { @unread.pop_front() }
 
 fn Keys.record(edit self, keys: [u8]) { @taken.extend(keys) }
 
 // Enter comes as CR during a question, and as LF at other times.
-fn is_enter(key: u8) -> Bool { key is '\r' | '\n' }
+pub fn is_enter(key: u8) -> Bool { key is '\r' | '\n' }
 
 // Standard input, with the keys that were put back in front of it.
 pub data Keyboard {}

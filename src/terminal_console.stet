@@ -17,6 +17,10 @@ import ./rules { Decision, Purpose, Vehicle }
 // Keys that come this soon after a vehicle is shown were pressed before anyone could read it.
 const reaction_time = 50ms
 
+// An Enter that comes this soon after a question is due, or after another such Enter, is a stray.
+const stray_time = 100ms
+
+const backspace: u8 = 0x7f
 const ctrl_c: u8 = 3
 const ctrl_d: u8 = 4
 
@@ -41,8 +45,7 @@ pub TerminalConsole is Attendant {
     }
 
     var input = prompt.Input.new("{attendant.class_question(vehicle, stage)} ", [])
-    input.drops_stray_enter = true  // A second Enter after a command mustn't charge the vehicle.
-    answer = on_terminal(screen => with screen_io.ScreenIo = screen {
+    answer = on_terminal(:keep_lines, screen => with screen_io.ScreenIo = screen {
       input.read(complete: typed => completions(@lane, typed))
     }) catch why {
       return :stopped(why)
@@ -62,7 +65,7 @@ pub TerminalConsole is Attendant {
 
     reasons = purpose.menu()
     var menu = prompt.Menu.new("Reason (Esc to go back)", reasons.map(reason => copy reason.label))
-    answer: Attendant.ask_reason? = on_terminal(screen => with screen_io.ScreenIo = screen {
+    answer = on_terminal(:drop_lines, screen => with screen_io.ScreenIo = screen {
       if menu.select() is some(index) { Attendant.ask_reason.chosen(reasons[index]) } else { :back }
     }) catch why {
       return :stopped(why)
@@ -78,7 +81,7 @@ pub TerminalConsole is Attendant {
 
     claim before prompt.confirm(_, default) { default is none }
 
-    answer = on_terminal(screen => with screen_io.ScreenIo = screen {
+    answer = on_terminal(:keep_lines, screen => with screen_io.ScreenIo = screen {
       prompt.confirm(attendant.confirmation_question(decision, stage), default: none)
     }) catch why {
       return :stopped(why)
@@ -140,11 +143,43 @@ fn read_in_empty_lane() -> Text {
   line
 }
 
+// What becomes of whole lines that follow a stray Enter. At a menu, that Enter may have been meant
+// to choose, so they'd be answers to later questions.
+type AfterStray = keep_lines | drop_lines
+
+// A second Enter after a command mustn't charge the vehicle. The prompt library can ignore one, but
+// it drops all that's typed behind it, and the Enter that ends that would then charge the vehicle.
+fn skip_stray_enters(after_stray: AfterStray) {
+  loop {
+    PendingKeys.begin_line()
+    match tasks.limit_waits(stray_time, () => Stdin.read(1)) {
+      :ok([key]) if keyboard.is_enter(key) => if after_stray is :drop_lines {
+        drop_lines(stray_time) catch _ { fail Stop.closed }  // It ends as the question would have.
+        break
+      }
+      // If the input has ended or failed, the question finds that out too.
+      :ok(_) | :timed_out | :canceled | :closed | :failed(_) | :malformed => break
+    }
+  }
+
+  PendingKeys.put_back()
+
+  // The library only looks for a stray as its first key, so it gets one that changes nothing.
+  PendingKeys.put_first(backspace)
+}
+
 // Returns none if the question can't be asked at a terminal.
-fn on_terminal<R: Owned>(ask: fn(terminal.PromptIo) -> R fails screen_io.Interrupted) -> R? {
+fn on_terminal<R: Owned>(
+  after_stray: AfterStray,
+  ask: fn(terminal.PromptIo) -> R fails screen_io.Interrupted,
+) -> R? {
   // `terminal.prompt` would turn to the keyboard once piped answers had run out.
   if not Terminal.is_terminal(:input) { return none }
-  terminal.prompt(screen => ask(screen) catch _ { fail Stop.closed }) catch e {
+  terminal.prompt(screen => {
+    with screen_io.ScreenIo = screen { screen_io.ScreenIo.hold() }  // Keys now come one by one.
+    skip_stray_enters(after_stray)
+    ask(screen) catch _ { fail Stop.closed }
+  }) catch e {
     match e {
       terminal.NoTerminal(_) => return none
       screen_io.Interrupted(_) => fail Stop.closed
