@@ -105,7 +105,8 @@ The exit code is 0 normally, 1 if a sensor line couldn't be used, 2 if the conso
 couldn't be written.
 
 ## Limits
-- A console that's started without its audit file takes it for a new shift.
+- A console that's started without its audit file takes it for a new shift, and charges a feed
+  file's vehicles again.
 - A new vehicle with the same id, class and axles as a charged one is taken for a repeat.
 - Damage to the audit file's end that looks like a crash is removed and quoted, so those vehicles
   can be charged or fixed again. That includes a last fare that was edited to `2` and saved with no
@@ -115,10 +116,20 @@ couldn't be written.
   another vehicle in the file, or at a terminal with the sensors on a pipe.
 - A feed file's last line is believed without a line break, even if it was cut off in an axle count.
 - Charging goes on when the output can't be written.
-- A console that's ended by a signal can't give the LEFT WAITING list. Ctrl-C is a signal in an
-  empty lane, or at a plain question.
+- A console that's ended by a signal can't give the LEFT WAITING list, so the readings that it had
+  taken from a pipe are lost. Ctrl-C is a signal in an empty lane, or at a plain question.
+- A change can be written and never shown, if a signal comes or the audit file is moved during the
+  write. A restart shows only what the vehicle has now paid, and not that a refund is still owed.
+- With a queue, a second Enter more than about 0.15 s after the first charges the next vehicle. So
+  does one that was meant to follow a whole line that was typed ahead, and dropped.
+- If `/waive` and two Enters arrive together, the second is ignored. A `y` that was meant to confirm
+  then searches the menu, and can choose another reason. The y/n question doesn't name the reason.
+- With `TERM=dumb`, an Enter too many isn't ignored unless a vehicle is shown after it. So one
+  that's pressed while `/total` is slow charges the waiting vehicle.
 - Keys that arrive with the Enter that empties the lane aren't shown until the next question, and a
   later Backspace can't erase them before then. They're still the start of your next line.
+- Sensors on the console's own terminal aren't refused if standard input was opened as `/dev/tty`
+  and they're given by the terminal's other name, such as `/dev/pts/3`.
 - Without the process that holds a live lane's pipe open, a restart can lose the queue. Sensors that
   write while no console is running get SIGPIPE or an error, and that reading is lost. Once they die
   or close the pipe, so are all the lines that were in it. None of those is charged or listed.
@@ -169,9 +180,10 @@ couldn't be written.
 
 ## Where the proofs stop
 - At the CSV library: they're about the rows that it reads, and the entry that it's given to write.
-- At the prompt library's answers, or the bytes of the input, and at the notice that's handed over
-  to be printed. They don't cover the wording on the screen, or that it gets there. So it's
-  only tested that the menu and the y/n question show the reason, class and fare that get written.
+- At the prompt library's answers, or the bytes that a plain question reads, and at the notice
+  that's handed over to be printed. They don't cover that keys which were typed ahead get to the
+  question, the wording on the screen, or that it gets there. So it's only tested that the menu and
+  the y/n question show the reason, class and fare that get written.
 - At the console's copy of the audit file. A total is proved to come from the file itself. But what
   a vehicle has paid, and whether it has already been charged or changed, come from the copy. That
   the copy keeps up with another console, or with an edit, is only tested.
