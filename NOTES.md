@@ -24,7 +24,8 @@ None.
 13. `/same` repeats only a correction that was really written, never one that was dropped.
 14. In a lane that's set up as README.md says, `/quit` and a restart lose no reading: each is
     charged, waived, reported or listed.
-15. A reading is never taken for an answer.
+15. A reading is never taken for an answer, unless a terminal's two names hide that the sensors are
+    on it, which is a limit in README.md.
 16. The attendant's Enter never charges the sensed class in place of something else that they typed.
     A whole line that was entered before the vehicle was shown isn't an answer for it.
 

@@ -47,7 +47,8 @@ So a lower class is still refused if this vehicle has too many axles, and it sho
 last correction had no reason. A higher class is recorded with no reason.
 
 At a terminal you can type ahead. Whole lines that were entered before a vehicle was shown are
-dropped, but a half-typed line is kept, and its own Enter acts on all of it. An Enter too many, which
+dropped, but a half-typed line is kept, and its own Enter acts on all of it. An Enter too many,
+which
 comes before its question is on the screen, is ignored, and what you type after it is kept.
 
 A reading with the id, the class and the axles of one that has been charged is a repeat, and is

@@ -17,6 +17,8 @@ pub fn ask_reason(purpose: Purpose) -> Attendant.ask_reason {
       and purpose.menu().get(number - 1) == reason
   }
 
+  claim if result is :back { last read_line returned line and line.is_blank() }
+
   reasons = purpose.menu()
   for index, reason in reasons { Console.print("  {index + 1}. {reason.label}") }
   loop {
