@@ -48,8 +48,7 @@ last correction had no reason. A higher class is recorded with no reason.
 
 At a terminal you can type ahead. Whole lines that were entered before a vehicle was shown are
 dropped, but a half-typed line is kept, and its own Enter acts on all of it. An Enter too many,
-which
-comes before its question is on the screen, is ignored, and what you type after it is kept.
+which comes before its question is on the screen, is ignored, and what you type after it is kept.
 
 A reading with the id, the class and the axles of one that has been charged is a repeat, and is
 shown as already charged, or as already waived. Any other reading with that id is shown as NOT
