@@ -41,6 +41,82 @@ test "a shift through a pipe" with scenarios {
   })
 }
 
+test "each question is asked again until its answer will do" with scenarios {
+  with_feed("1 TRUCK 2\n", () => {
+    again = "Reason [1-5, or Enter to go back]:"
+    question = "Charge 4.50 as CARTR (Car with trailer) instead of 9.00 as TRUCK? [y/n]"
+    expect output_for("van\nca\nCarT\n0\n6\npermit\n4\n\nok\nYES\n") == """
+      {help}
+      Vehicle 1: sensed TRUCK (Rigid truck), 2 axles, fare 9.00
+      Class [TRUCK]:
+      No such class. The classes are MOTO, CAR, CARTR, BUS, TRUCK, HEAVY.
+      Class [TRUCK]:
+      More than one class starts that way: CAR, CARTR.
+      Class [TRUCK]:
+      {lower_class_menu}
+      {again}
+      {again}
+      {again}
+      {question}
+      {question}
+      {question}
+      Charged 4.50: vehicle 1 as CARTR, sensed TRUCK
+      Shift total: 4.50 from 1 vehicle
+
+      """
+    expect audited() == ["1,2,TRUCK,CARTR,permit,4.50"]
+  })
+}
+
+test "a class is lower if it's cheaper, or earlier in the table" with scenarios {
+  with_feed("1 VAN 3\n2 VAN 2\n3 VAN 2\n", () => {
+    write_file(
+      "classes.csv",
+      "code,name,max_axles,fare\nCAR,Car,2,3\n VAN , Van , 3 , 3.00\nECO,Electric,2,0.5\n",
+    )
+    expect output_for("eco\n\neco\n4\ny\ncar\n1\ny\n") == """
+      {help}
+      Vehicle 1: sensed VAN (Van), 3 axles, fare 3.00
+      Class [VAN]:
+      Refused: ECO allows at most 2 axles, and the sensors measured 3.
+      Class [VAN]:
+      Charged 3.00: vehicle 1 as VAN
+      Vehicle 2: sensed VAN (Van), 2 axles, fare 3.00
+      Class [VAN]:
+      {lower_class_menu}
+      Charge 0.50 as ECO (Electric) instead of 3.00 as VAN? [y/n]
+      Charged 0.50: vehicle 2 as ECO, sensed VAN
+      Vehicle 3: sensed VAN (Van), 2 axles, fare 3.00
+      Class [VAN]:
+      {lower_class_menu}
+      Charge 3.00 as CAR (Car) instead of 3.00 as VAN? [y/n]
+      Charged 3.00: vehicle 3 as CAR, sensed VAN
+      Shift total: 6.50 from 3 vehicles
+
+      """
+    expect audited()
+      == ["1,3,VAN,VAN,,3.00", "2,2,VAN,ECO,permit,0.50", "3,2,VAN,CAR,height_misread,3.00"]
+  })
+}
+
+test "answers may end in CR LF" with scenarios {
+  with_feed("\u{feff}1 CAR 2\r\n\r\n2 BUS 3", () => {
+    expect output_for("\r\ntruck\r\ny\r\n") == """
+      {help}
+      Vehicle 1: sensed CAR (Car), 2 axles, fare 3.00
+      Class [CAR]:
+      Charged 3.00: vehicle 1 as CAR
+      Vehicle 2: sensed BUS (Bus or coach), 3 axles, fare 6.00
+      Class [BUS]:
+      Charge 9.00 as TRUCK (Rigid truck) instead of 6.00 as BUS? [y/n]
+      Charged 9.00: vehicle 2 as TRUCK, sensed BUS
+      Shift total: 12.00 from 2 vehicles
+
+      """
+    expect audited() == ["1,2,CAR,CAR,,3.00", "2,3,BUS,TRUCK,,9.00"]
+  })
+}
+
 test "the end of the input isn't an answer, and a restart picks up at that vehicle" with scenarios {
   with_feed("1 CAR 2\n2 BUS 2\n", () => {
     expect run_command(arguments, input: each("\n", "\ncar\n", "\ncar\n1\n")).exit_code == 0
@@ -128,6 +204,29 @@ test "a bad reading is reported, and the lane carries on" with scenarios {
     )
     expect outcome.exit_code == 1 and outcome.stderr == "booth: 1 reading couldn't be used\n"
     expect audited() == ["2,2,CAR,CAR,,3.00"]
+  })
+}
+
+test "each bad reading is reported with its line's number, and counted" with scenarios {
+  with_feed("1 CAR\n\n1,2 CAR 2\n3 VAN 2\n4 CAR 2.5\n5 car 5\n", () => {
+    expect run_command(arguments, input: "\n") == CommandResult {
+      exit_code: 1,
+      stdout: """
+        {help}
+        NOT CHARGED: sensor line 1: expected a vehicle id, a class code and an axle count
+        NOT CHARGED: sensor line 3: the vehicle id isn't valid
+        NOT CHARGED: sensor line 4: the class isn't in the lane's table
+        NOT CHARGED: sensor line 5: the axle count isn't a whole number
+        Vehicle 5: sensed CAR (Car), 5 axles, fare 3.00
+        Class [CAR]:
+        Charged 3.00: vehicle 5 as CAR
+        Shift total: 3.00 from 1 vehicle
+
+        """,
+      stderr: "booth: 4 readings couldn't be used\n",
+    }
+
+    expect audited() == ["5,5,CAR,CAR,,3.00"]
   })
 }
 
@@ -286,6 +385,31 @@ test "the console doesn't start on a file that gives back more than was paid" wi
   })
 }
 
+test "the console doesn't start on a table that has a code twice" with scenarios {
+  with_feed("1 CAR 2\n", () => {
+    write_file("classes.csv", "code,name,max_axles,fare\nCAR,Car,2,3.00\ncar,Small car,2,2.00\n")
+    expect run_command(arguments, input: "\n")
+      == refusal("can't use the class table: the code car is in the table twice")
+    expect read_file("shift.csv") is none
+  })
+}
+
+test "the console doesn't start on a last fare that may be cut short, and leaves it there"
+    with scenarios {
+  with_feed("3 CAR 2\n", () => {
+    saved = """
+      time,vehicle,axles,sensed,charged,reason,fare
+      2027-01-06T10:08:45.701414Z,1,2,CAR,CAR,,3
+      2027-01-06T10:09:45.701414Z,2,3,CARTR,CARTR,,4.5
+      """
+    write_file("shift.csv", saved)
+    expect run_command(arguments, input: "\n") == refusal(
+      "can't use the audit file: its last line may be cut short. Check the fare there, and end it with a line break"
+    )
+    expect read_file("shift.csv") == saved
+  })
+}
+
 test "the total is shown on request and at the end, and includes earlier runs" with scenarios {
   with_feed("1 CAR 2\n2 BUS 2\n3 MOTO 2\n", () => {
     expect totals(run_command(arguments, input: "/total\n\n/T\n/quit\n\n"))
@@ -316,6 +440,35 @@ test "an unknown command shows the help, and charges nothing" with scenarios {
   with_feed("1 CAR 2\n", () => {
     expect run_command(arguments, input: "/\n/sum\n/waive 1\n/total 1\n").stdout.count(help) == 5
     expect audited().is_empty()
+  })
+}
+
+test "an unfinished audit line is removed and quoted, and its vehicle is asked about again"
+    with scenarios {
+  with_feed("1 CAR 2\n2 HEAVY 5\n", () => {
+    unfinished = "2027-01-06T10:09:45.701414Z,2,5,HEAVY,HEA"
+    write_file(
+      "shift.csv",
+      """
+        time,vehicle,axles,sensed,charged,reason,fare
+        2027-01-06T10:08:45.701414Z,1,2,CAR,CAR,,3.00
+        {unfinished}
+        """,
+    )
+    expect run_command(arguments, input: "\n") == CommandResult {
+      stdout: """
+        {help}
+        Vehicle 1 was already charged 3.00 as CAR
+        Vehicle 2: sensed HEAVY (Articulated truck), 5 axles, fare 14.00
+        Class [HEAVY]:
+        Charged 14.00: vehicle 2 as HEAVY
+        Shift total: 17.00 from 2 vehicles
+
+        """,
+      stderr: "booth: removed an unfinished line from the audit file: \"{unfinished}\"\n",
+    }
+
+    expect audited() == ["1,2,CAR,CAR,,3.00", "2,5,HEAVY,HEAVY,,14.00"]
   })
 }
 
