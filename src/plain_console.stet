@@ -55,7 +55,7 @@ fn ask(question: Str) -> Text {
   read_line()
 }
 
-pub fn read_line() -> Text {
+fn read_line() -> Text {
   // An answer is a line of the input, and a failure never gives one.
   claim if succeeds {
     last read_raw_line returned line
@@ -65,7 +65,11 @@ pub fn read_line() -> Text {
   // A blank answer is an Enter, so it takes a line break. The end of the input won't do.
   claim if succeeds and result.is_blank() { last Stdin.read returned :ok(bytes) and bytes == "\n" }
 
-  line = read_raw_line()
+  answer_in(read_raw_line())
+}
+
+// The line comes with its line break, unless the input ended first.
+pub fn answer_in(line: [u8]) -> Text {
   answer = (line.strip_prefix(byte_order_mark) else line).trim().utf8_lossy()
   if answer.is_blank() and line.last() != '\n' { fail Stop.closed }
   answer
@@ -87,7 +91,7 @@ fn read_raw_line() -> List<u8> {
 }
 
 // Returns none at the end of the input.
-fn read_byte() -> u8? {
+pub fn read_byte() -> u8? {
   claim if succeeds {
     if result is some(byte) {
       last Stdin.read returned :ok([byte])

@@ -1,6 +1,6 @@
 // Asks the attendant's questions at a terminal, with Tab completion and a menu. Without a terminal
-// that can do those, it asks them as the plain console does.
-import io
+// that can do those, it asks them as the plain console does. What becomes of keys that are typed
+// ahead is up to keyboard.stet.
 import screen_io
 import system
 import tasks
@@ -10,19 +10,9 @@ import extra/term_ui
 import ./attendant { Attendant, Notice, Stage, Stop }
 import ./classes { ClassTable }
 import ./commands
-import ./keyboard { PendingKeys }
+import ./keyboard { AfterStray }
 import ./plain_console
 import ./rules { Decision, Purpose, Vehicle }
-
-// Keys that come this soon after a vehicle is shown were pressed before anyone could read it.
-const reaction_time = 50ms
-
-// An Enter that comes this soon after a question is due, or after another such Enter, is a stray.
-const stray_time = 100ms
-
-const backspace: u8 = 0x7f
-const ctrl_c: u8 = 3
-const ctrl_d: u8 = 4
 
 // `has_keyboard` is found out once, since a terminal that has hung up looks like a pipe.
 pub type TerminalConsole { lane: ClassTable, has_keyboard: Bool }
@@ -34,7 +24,7 @@ pub fn TerminalConsole.new(take lane: ClassTable) -> TerminalConsole {
 pub TerminalConsole is Attendant {
   fn drop_typed_lines(self) -> Attendant.drop_typed_lines {
     if not @has_keyboard { return :dropped }  // Piped answers are all given in advance.
-    drop_lines(reaction_time) catch why { return :stopped(why) }
+    keyboard.drop_whole_lines() catch why { return :stopped(why) }
     :dropped
   }
 
@@ -45,7 +35,7 @@ pub TerminalConsole is Attendant {
     }
 
     var input = prompt.Input.new("{attendant.class_question(vehicle, stage)} ", [])
-    answer = on_terminal(:keep_lines, screen => with screen_io.ScreenIo = screen {
+    answer = on_terminal(:keep_all, screen => with screen_io.ScreenIo = screen {
       input.read(complete: typed => completions(@lane, typed))
     }) catch why {
       return :stopped(why)
@@ -65,7 +55,7 @@ pub TerminalConsole is Attendant {
 
     reasons = purpose.menu()
     var menu = prompt.Menu.new("Reason (Esc to go back)", reasons.map(reason => copy reason.label))
-    answer = on_terminal(:drop_lines, screen => with screen_io.ScreenIo = screen {
+    answer = on_terminal(:keep_half_typed_line, screen => with screen_io.ScreenIo = screen {
       if menu.select() is some(index) { Attendant.ask_reason.chosen(reasons[index]) } else { :back }
     }) catch why {
       return :stopped(why)
@@ -81,7 +71,7 @@ pub TerminalConsole is Attendant {
 
     claim before prompt.confirm(_, default) { default is none }
 
-    answer = on_terminal(:keep_lines, screen => with screen_io.ScreenIo = screen {
+    answer = on_terminal(:keep_all, screen => with screen_io.ScreenIo = screen {
       prompt.confirm(attendant.confirmation_question(decision, stage), default: none)
     }) catch why {
       return :stopped(why)
@@ -90,82 +80,18 @@ pub TerminalConsole is Attendant {
     if answer else return plain_console.confirm(decision, stage) { :yes } else { :no }
   }
 
-  // A half-typed command is kept if a vehicle arrives. Otherwise the Enter that ends the command
-  // would confirm that vehicle.
   fn listen(self) -> Attendant.listen {
     if not @has_keyboard {
       _ = tasks.sleep(forever)  // Piped lines are the answers for vehicles that are still to come.
       return :canceled
     }
 
-    PendingKeys.begin_line()
-    :typed(read_in_empty_lane() catch why {
-      PendingKeys.put_back()
+    :typed(keyboard.read_in_empty_lane() catch why {
       return if tasks.is_canceled() { :canceled } else { :stopped(why) }
     })
   }
 
   fn show(self, notice: Notice) { Console.print("{notice}") }
-}
-
-// Reads until the keyboard has been quiet for this long, and keeps only a half-typed line.
-fn drop_lines(quiet_time: Duration) {
-  PendingKeys.begin_line()
-  loop {
-    keys = tasks.limit_waits(quiet_time, () => io.read_stdin_chunk()) catch e {
-      if e.reason is :busy { break }
-      fail Stop.input_failed("{e}")
-    }
-
-    if keys is none { fail Stop.closed }
-  }
-
-  PendingKeys.drop_lines()
-  PendingKeys.put_back()
-}
-
-// This leaves the editing to the terminal, except of keys that were typed ahead at a question.
-// Those come all at once, and just as they were pressed.
-fn read_in_empty_lane() -> Text {
-  keys = (io.read_stdin_chunk() catch e { fail Stop.input_failed("{e}") }) else fail Stop.closed
-  if keys.has(ctrl_c) or keys.first() == ctrl_d { fail Stop.closed }
-  PendingKeys.put_back()
-
-  var line = ""
-  for key in plain_console.read_line().chars {
-    match key {
-      '\u{7f}' | '\u{8}' => _ = line.pop()  // Backspace
-      '\u{15}' => line.clear()              // Ctrl-U
-      else => line.push_char(key)
-    }
-  }
-
-  line
-}
-
-// What becomes of whole lines that follow a stray Enter. At a menu, that Enter may have been meant
-// to choose, so they'd be answers to later questions.
-type AfterStray = keep_lines | drop_lines
-
-// A second Enter after a command mustn't charge the vehicle. The prompt library can ignore one, but
-// it drops all that's typed behind it, and the Enter that ends that would then charge the vehicle.
-fn skip_stray_enters(after_stray: AfterStray) {
-  loop {
-    PendingKeys.begin_line()
-    match tasks.limit_waits(stray_time, () => Stdin.read(1)) {
-      :ok([key]) if keyboard.is_enter(key) => if after_stray is :drop_lines {
-        drop_lines(stray_time) catch _ { fail Stop.closed }  // It ends as the question would have.
-        break
-      }
-      // If the input has ended or failed, the question finds that out too.
-      :ok(_) | :timed_out | :canceled | :closed | :failed(_) | :malformed => break
-    }
-  }
-
-  PendingKeys.put_back()
-
-  // The library only looks for a stray as its first key, so it gets one that changes nothing.
-  PendingKeys.put_first(backspace)
 }
 
 // Returns none if the question can't be asked at a terminal.
@@ -177,7 +103,8 @@ fn on_terminal<R: Owned>(
   if not Terminal.is_terminal(:input) { return none }
   terminal.prompt(screen => {
     with screen_io.ScreenIo = screen { screen_io.ScreenIo.hold() }  // Keys now come one by one.
-    skip_stray_enters(after_stray)
+    keyboard.skip_stray_enters(after_stray)
+    keyboard.feed_dummy_backspace()
     ask(screen) catch _ { fail Stop.closed }
   }) catch e {
     match e {

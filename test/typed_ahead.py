@@ -101,7 +101,7 @@ for term, cut, before, between in itertools.product(
         console.press(f"{'/total'[cut:]}\r", "Shift total: 3.00 from 1 vehicle")
 
 # In an empty lane, keys that were typed ahead mean what they would have if they'd come later.
-for keys in ["/qx\x7fuit\r", "bus\x15/quit\r", "bus\r/quit\r", "bus\x03", "\x04"]:
+for keys in ["/qx\x7fuit\r", "/qx\x08uit\r", "bus\x15/quit\r", "bus\r/quit\r", "bus\x03", "\x04"]:
     with shift(["1 CAR 2"], ["1,2,CAR,CAR,,3.00"]) as console:
         console.press(f"\r{keys}", "Shift total: 3.00 from 1 vehicle")
         assert console.process.wait(30) == 0
