@@ -10,9 +10,9 @@ import extra/term_ui
 import ./attendant { Attendant, Notice, Stage, Stop }
 import ./classes { ClassTable }
 import ./commands
-import ./keyboard { AfterStray }
+import ./keyboard
 import ./plain_console
-import ./rules { Decision, Purpose, Vehicle }
+import ./rules { Decision, Purpose, Reason, Vehicle }
 
 // `has_keyboard` is found out once, since a terminal that has hung up looks like a pipe.
 pub type TerminalConsole { lane: ClassTable, has_keyboard: Bool }
@@ -34,16 +34,15 @@ pub TerminalConsole is Attendant {
         or plain_console.ask_class(vehicle, stage) returned :typed(line)
     }
 
-    var input = prompt.Input.new("{attendant.class_question(vehicle, stage)} ", [])
-    answer = on_terminal(:keep_all, screen => with screen_io.ScreenIo = screen {
-      input.read(complete: typed => completions(@lane, typed))
-    }) catch why {
+    reply = @ask(:class(attendant.class_question(vehicle, stage))) catch why {
       return :stopped(why)
     }
 
-    match answer else return plain_console.ask_class(vehicle, stage) {
-      :text(typed) => :typed(typed)
-      :interrupted | :eof => :stopped(:closed)
+    match reply {
+      :line(:text(typed)) => :typed(typed)
+      :line(:interrupted | :eof) => :stopped(:closed)
+      :no_terminal => plain_console.ask_class(vehicle, stage)
+      :choice(_) | :is_yes(_) => panic("the class prompt gives a line")
     }
   }
 
@@ -53,15 +52,13 @@ pub TerminalConsole is Attendant {
         or plain_console.ask_reason(purpose) returned :chosen(reason)
     }
 
-    reasons = purpose.menu()
-    var menu = prompt.Menu.new("Reason (Esc to go back)", reasons.map(reason => copy reason.label))
-    answer = on_terminal(:keep_half_typed_line, screen => with screen_io.ScreenIo = screen {
-      if menu.select() is some(index) { Attendant.ask_reason.chosen(reasons[index]) } else { :back }
-    }) catch why {
-      return :stopped(why)
+    reply = @ask(:menu(purpose.menu())) catch why { return :stopped(why) }
+    match reply {
+      :choice(some(reason)) => :chosen(reason)
+      :choice(none) => :back
+      :no_terminal => plain_console.ask_reason(purpose)
+      :line(_) | :is_yes(_) => panic("a menu gives a choice")
     }
-
-    answer else plain_console.ask_reason(purpose)
   }
 
   fn confirm(self, decision: Decision, stage: Stage) -> Attendant.confirm {
@@ -71,13 +68,13 @@ pub TerminalConsole is Attendant {
 
     claim before prompt.confirm(_, default) { default is none }
 
-    answer = on_terminal(:keep_all, screen => with screen_io.ScreenIo = screen {
-      prompt.confirm(attendant.confirmation_question(decision, stage), default: none)
-    }) catch why {
-      return :stopped(why)
+    question = attendant.confirmation_question(decision, stage)
+    reply = @ask(:yes_or_no(question)) catch why { return :stopped(why) }
+    match reply {
+      :is_yes(is_yes) => if is_yes { :yes } else { :no }
+      :no_terminal => plain_console.confirm(decision, stage)
+      :line(_) | :choice(_) => panic("a y/n question gives a yes or a no")
     }
-
-    if answer else return plain_console.confirm(decision, stage) { :yes } else { :no }
   }
 
   fn listen(self) -> Attendant.listen {
@@ -94,25 +91,42 @@ pub TerminalConsole is Attendant {
   fn show(self, notice: Notice) { Console.print("{notice}") }
 }
 
-// Returns none if the question can't be asked at a terminal.
-fn on_terminal<R: Owned>(
-  after_stray: AfterStray,
-  ask: fn(terminal.PromptIo) -> R fails screen_io.Interrupted,
-) -> R? {
+// Questions are data because the library's calls have to be written inside the `with` that gives
+// them the screen. A closure that was passed in wouldn't get it.
+type Question = class(Text) | menu(List<Reason>) | yes_or_no(Text)
+
+type Reply = line(prompt.LineResult) | choice(Reason?) | is_yes(Bool) | no_terminal
+
+fn TerminalConsole.ask(self, question: Question) -> Reply {
   // `terminal.prompt` would turn to the keyboard once piped answers had run out.
-  if not Terminal.is_terminal(:input) { return none }
-  terminal.prompt(screen => {
-    with screen_io.ScreenIo = screen { screen_io.ScreenIo.hold() }  // Keys now come one by one.
-    keyboard.skip_stray_enters(after_stray)
+  if not Terminal.is_terminal(:input) { return :no_terminal }
+  terminal.prompt(screen => with screen_io.ScreenIo = screen {
+    screen_io.ScreenIo.hold()  // Keys now come one by one.
+    keyboard.skip_stray_enters(if question is :menu(_) { :keep_half_typed_line } else { :keep_all })
     keyboard.feed_dummy_backspace()
-    ask(screen) catch _ { fail Stop.closed }
+    @ask_on_screen(question) catch _ { fail Stop.closed }
   }) catch e {
     match e {
-      terminal.NoTerminal(_) => return none
+      terminal.NoTerminal(_) => return :no_terminal
       screen_io.Interrupted(_) => fail Stop.closed
       Stop(why) => fail why
       system.FsError(problem) => fail Stop.input_failed("{problem}")
     }
+  }
+}
+
+fn TerminalConsole.ask_on_screen(self, question: Question) -> Reply {
+  match question {
+    :class(text) => {
+      var input = prompt.Input.new("{text} ", [])
+      :line(input.read(complete: typed => completions(@lane, typed)))
+    }
+    :menu(reasons) => {
+      labels = reasons.map(reason => copy reason.label)
+      var menu = prompt.Menu.new("Reason (Esc to go back)", labels)
+      :choice(if menu.select() is some(index) { reasons[index] } else { none })
+    }
+    :yes_or_no(text) => :is_yes(prompt.confirm(text, default: none))
   }
 }
 
