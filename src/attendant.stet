@@ -54,11 +54,11 @@ pub type Notice =
   | unknown_class(choices: List<Class>)
   | ambiguous_class(choices: List<Class>)
   | too_many_axles(axles: Size, class: Class, max_axles: Size)
-  | not_corrected
+  | abandoned
   | same_as(Correction)
   | nothing_to_repeat
-  | charged(Entry)
-  | already_charged(Standing)
+  | recorded(Entry)
+  | already_recorded(Standing)
   | no_such_vehicle
   | sensed_class_gone(Standing)
   | reopened(Standing)
@@ -80,16 +80,16 @@ pub Notice is Shown {
       :unknown_class(choices) => "No such class. The classes are {codes(choices)}."
       :ambiguous_class(choices) => "More than one class starts that way: {codes(choices)}."
       :too_many_axles(axles, class, max_axles) => "Refused: {class.code} allows at most {max_axles.with_noun("axle", "axles")}, and the sensors measured {axles}."
-      :not_corrected => "Correction dropped. Nothing has been charged."
+      :abandoned => "Correction dropped. Nothing has been charged."
       :same_as(Correction { vehicle, class, reason }) =>
         "Same as vehicle {vehicle}: {class}{if reason is some(why) { ", {why.label}" } else { "" }}"
       :nothing_to_repeat => "No correction to repeat."
-      :charged(Entry { vehicle, charged: none, .. }) => "Waived vehicle {vehicle}"
-      :charged(Entry { vehicle, sensed, charged: some(charged), fare, .. }) =>
+      :recorded(Entry { vehicle, charged: none, .. }) => "Waived vehicle {vehicle}"
+      :recorded(Entry { vehicle, sensed, charged: some(charged), fare, .. }) =>
         "Charged {fare}: vehicle {vehicle} as {charged_class(charged, sensed)}"
-      :already_charged(Standing { vehicle, charged: none, .. }) =>
+      :already_recorded(Standing { vehicle, charged: none, .. }) =>
         "Vehicle {vehicle} was already waived"
-      :already_charged(Standing { vehicle, sensed, charged: some(charged), paid, .. }) =>
+      :already_recorded(Standing { vehicle, sensed, charged: some(charged), paid, .. }) =>
         "Vehicle {vehicle} was already charged {paid} as {charged_class(charged, sensed)}"
       :no_such_vehicle => "No such vehicle in this shift."
       :sensed_class_gone(Standing { vehicle, sensed, .. }) =>

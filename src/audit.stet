@@ -1,4 +1,4 @@
-// The shift's audit file, which is the only record of what has been charged.
+// The shift's audit file, which is the only record of what has been charged or waived.
 import io
 import ./classes { Code, Money }
 import ./ledger { Correction, Entry, Ledger, Standing }
@@ -10,14 +10,14 @@ pub data Summary { vehicles: Size, waived: Size = 0, total: Money }
 pub port Audit {
   // `written` means that the line is on the disk. This is only for a vehicle's first line.
   append(decision: Decision) keeps within forever
-    -> written(Entry) | already_charged(Standing) | failed(Text)
+    -> written(Entry) | already_recorded(Standing) | failed(Text)
 
   // Adds a line for the difference between `seen` and the decision, if the vehicle still stands so.
   amend(seen: Standing, decision: Decision) keeps within forever
     -> written(Entry) | changed_elsewhere | failed(Text)
 
   // With no id, this finds the vehicle on the file's last line.
-  find(vehicle: Str?) within forever -> charged(Standing) | not_charged | failed(Text)
+  find(vehicle: Str?) within forever -> found(Standing) | not_found | failed(Text)
   summarize() within forever -> summary(Summary) | failed(Text)
 
   // The latest one that this console has written since it started, whatever else the file has.
@@ -91,7 +91,7 @@ pub AuditFile is Audit {
     claim if result is :written(_) { @known.has_settled(decision) }
     claim if result is :written(_) { is_last_correction(@corrected, old @corrected, decision) }
 
-    claim if result is :already_charged(standing) {
+    claim if result is :already_recorded(standing) {
       standing.vehicle == decision.vehicle.id and standing.sums_up(@known.entries)
     }
 
@@ -101,8 +101,8 @@ pub AuditFile is Audit {
     claim before store(log, entry) {
       entry.records(decision, 0)
         and log.file.name == (old @path).display()
-        and not (old @known).has_charged(entry.vehicle)
-        and every load(_, _) returned loaded { not loaded.has_charged(entry.vehicle) }
+        and not (old @known).has_line_for(entry.vehicle)
+        and every load(_, _) returned loaded { not loaded.has_line_for(entry.vehicle) }
     }
 
     // The file is read again unless it hasn't changed since the last turn.
@@ -146,18 +146,18 @@ pub AuditFile is Audit {
   }
 
   fn find(edit self, vehicle: Str?) -> Audit.find {
-    claim if result is :charged(standing) {
+    claim if result is :found(standing) {
       standing.vehicle == (vehicle else @known.entries.last()?.vehicle)
         and standing.sums_up(@known.entries)
     }
 
-    claim if result is :not_charged {
-      if vehicle is some(id) { not @known.has_charged(id) } else { @known.entries.is_empty() }
+    claim if result is :not_found {
+      if vehicle is some(id) { not @known.has_line_for(id) } else { @known.entries.is_empty() }
     }
 
     @refresh() catch e { return :failed("{e}") }
-    id = vehicle else @known.entries.last()?.vehicle else return :not_charged
-    if @known.find(id) is some(standing) { :charged(standing) } else { :not_charged }
+    id = vehicle else @known.entries.last()?.vehicle else return :not_found
+    if @known.find(id) is some(standing) { :found(standing) } else { :not_found }
   }
 
   fn summarize(edit self) -> Audit.summarize {
@@ -192,7 +192,7 @@ pub AuditFile is Audit {
 
 fn AuditFile.write(edit self, decision: Decision) -> Audit.append {
   log = @begin_turn()
-  if @known.find(decision.vehicle.id) is some(earlier) { return :already_charged(earlier) }
+  if @known.find(decision.vehicle.id) is some(earlier) { return :already_recorded(earlier) }
 
   :written(@finish_turn(log, Entry.of(decision, 0, Clock.now())))
 }
@@ -277,7 +277,7 @@ fn load(edit log: io.Appender, earlier: Ledger) -> Ledger {
   if not ending.is_empty() { log.add(ending) }
 
   // A console that was killed may not have synced its last line, which is about to count as
-  // charged.
+  // recorded.
   log.sync()
   loaded
 }

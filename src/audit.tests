@@ -23,7 +23,7 @@ fn raised(id: classes.Code, code: Str) -> Decision {
 }
 
 fn change(decision: Decision) -> Entry {
-  :charged(seen) = Audit.find(decision.vehicle.id) else panic("the vehicle has a line")
+  :found(seen) = Audit.find(decision.vehicle.id) else panic("the vehicle has a line")
   :written(entry) = Audit.amend(seen, decision) else panic("the line wasn't written")
   entry
 }
@@ -51,10 +51,10 @@ test "written lines survive a power cut" with Audit = AuditFile.open(path) {
 
 test "a vehicle that another console charged isn't charged again"
     with Audit = AuditFile.open(path) {
-  expect Audit.find("1") == :not_charged
+  expect Audit.find("1") == :not_found
   entry = with Audit = AuditFile.open(path) { charge("1", "CAR") }
-  expect Audit.append(confirmed("1", "BUS")) == :already_charged(first_car)
-  expect Audit.find("1") == :charged(first_car)
+  expect Audit.append(confirmed("1", "BUS")) == :already_recorded(first_car)
+  expect Audit.find("1") == :found(first_car)
   expect io.read_text(path) == ledger.header() + entry.line()
 }
 
@@ -119,7 +119,7 @@ test "the last correction is the latest charge or change to a class that wasn't 
 test "a correction that this console didn't write isn't its last one"
     with Audit = AuditFile.open(path) {
   _ = with Audit = AuditFile.open(path) { Audit.append(raised("1", "BUS")) }
-  expect Audit.append(raised("1", "TRUCK")) is :already_charged(_)
+  expect Audit.append(raised("1", "TRUCK")) is :already_recorded(_)
   expect Audit.amend(first_car, raised("1", "TRUCK")) == :changed_elsewhere
   Fs.free_bytes = 0
   expect Audit.append(raised("2", "TRUCK")) is :failed(_)
@@ -128,11 +128,11 @@ test "a correction that this console didn't write isn't its last one"
 
 test "with no id, the vehicle on the last line is found, whoever wrote that"
     with Audit = AuditFile.open(path) {
-  expect Audit.find(none) == :not_charged
+  expect Audit.find(none) == :not_found
   for id in ["1", "2"] { _ = charge(classes.Code(id), "CAR") }
-  expect Audit.find(none) is :charged(Standing { vehicle: "2", .. })
+  expect Audit.find(none) is :found(Standing { vehicle: "2", .. })
   _ = with Audit = AuditFile.open(path) { change(waived("1")) }
-  expect Audit.find(none) is :charged(Standing { vehicle: "1", lines: 2, .. })
+  expect Audit.find(none) is :found(Standing { vehicle: "1", lines: 2, .. })
 }
 
 // Checks that every operation fails, however often it's tried.
@@ -153,7 +153,7 @@ test "a file that's moved away isn't started again, and can be put back"
   expect not io.exists(path)
 
   io.rename("moved.csv", path)
-  expect Audit.find("1") == :charged(first_car)
+  expect Audit.find("1") == :found(first_car)
 }
 
 test "a file that's moved away is missed even if this console has charged nobody"
@@ -189,7 +189,7 @@ test "a file that's replaced by a copy is still the shift's" with Audit = AuditF
 test "a line that couldn't be written doesn't count" with Audit = AuditFile.open(path) {
   Fs.free_bytes = each(0, 10)
   expect Audit.append(confirmed("1", "CAR")) is :failed(_)
-  expect Audit.find("1") == :not_charged
+  expect Audit.find("1") == :not_found
   expect io.read_text(path) == ledger.header()
 }
 
@@ -205,7 +205,7 @@ test "a change that couldn't be written doesn't count" with Audit = AuditFile.op
   line = charge("1", "CAR").line()
   Fs.free_bytes = each(0, 10, 44)
   expect Audit.amend(first_car, waived("1")) is :failed(_)
-  expect Audit.find("1") == :charged(first_car)
+  expect Audit.find("1") == :found(first_car)
   expect io.read_text(path) == ledger.header() + line
 }
 
@@ -252,7 +252,7 @@ test "however the file is meddled with, no console charges twice, and each total
         }
 
         if in_file.has(id.name) {
-          expect answer is :already_charged(_) and io.read_text(current) == before
+          expect answer is :already_recorded(_) and io.read_text(current) == before
         } else {
           expect answer is :written(entry) and io.read_text(current) == before + entry.line()
         }
@@ -267,8 +267,8 @@ test "however the file is meddled with, no console charges twice, and each total
           continue
         }
 
-        expect (found is :charged(_)) == in_file.has(id.name)
-        if found is :charged(standing) {
+        expect (found is :found(_)) == in_file.has(id.name)
+        if found is :found(standing) {
           code = classes.Code(id.name)
           is_waived = in_file.count(other => other == code) % 2 == 0
           (decision, due) = if is_waived {
@@ -396,13 +396,13 @@ test "a short fare in a spreadsheet's file counts once its line has been ended" 
   expect AuditFile.open(path).known.total == 17
 }
 
-data Charge { id: u8, axles: u8, reason: rules.Reason?, cents: u16, micros: u32 }
+data Row { id: u8, axles: u8, reason: rules.Reason?, cents: u16, micros: u32 }
 
-type Charges = List<Charge> where 1 <= it.size <= 3
+type Rows = List<Row> where 1 <= it.size <= 3
 
 // Returns the file that a console would have written.
-fn file_of(charges: [Charge]) -> Text {
-  lines = charges.map(
+fn file_of(rows: [Row]) -> Text {
+  lines = rows.map(
     made => Entry {
       time: Moment.epoch() + 1us * Int(made.micros),
       vehicle: classes.Code("V-{made.id}"),
@@ -441,10 +441,10 @@ fn edited(written: Str, edits: Edits) -> Text {
 }
 
 test "opening removes nothing, unless a crash could have left the file just as it is" (
-  charges: Charges,
+  rows: Rows,
   edits: Edits,
 ) {
-  written = file_of(charges)
+  written = file_of(rows)
   saved = edited(written, edits)
   if written.starts_with(saved) { return }
 
@@ -452,8 +452,8 @@ test "opening removes nothing, unless a crash could have left the file just as i
   expect io.read_text(path).starts_with(saved)
 }
 
-test "wherever a crash cuts a line, opening removes it and no other" (charges: Charges, lost: u8) {
-  (earlier, written) = (file_of(charges[..charges.size - 1]), file_of(charges))
+test "wherever a crash cuts a line, opening removes it and no other" (rows: Rows, lost: u8) {
+  (earlier, written) = (file_of(rows[..rows.size - 1]), file_of(rows))
   kept = Int(lost) % (written.size - earlier.size - 1)
   expect reopened(written.first_bytes(earlier.size + kept)) == earlier
 }

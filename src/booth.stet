@@ -1,4 +1,4 @@
-// The dialogue that takes one vehicle from its reading to its charge.
+// The dialogue that takes one vehicle from its reading to its audit line.
 import ./attendant { Attendant, Stop }
 import ./audit { Audit }
 import ./classes { ClassTable }
@@ -7,8 +7,8 @@ import ./questions
 import ./rules { Decision, Vehicle }
 
 pub type Outcome =
-  | charged                    // This includes a waiver.
-  | reused_id(Standing)        // It wasn't charged, since its id is on another reading's line.
+  | recorded                   // It has been charged or waived, now or earlier.
+  | reused_id(Standing)        // It wasn't recorded, since its id is on another reading's line.
   | put_off(id_to_fix: Text?)  // The attendant typed /fix, so it has to be served again after that.
 
 pub fn serve(lane: ClassTable, vehicle: Vehicle) -> Outcome {
@@ -24,41 +24,41 @@ pub fn serve(lane: ClassTable, vehicle: Vehicle) -> Outcome {
     }
   }
 
-  // Only this vehicle is charged, once, as the class that the attendant chose, and a correction
-  // only if it has just been confirmed.
+  // Only this vehicle is recorded, once, as the attendant chose, and a correction or a waiver only
+  // if it has just been confirmed.
   claim Audit.append.calls.size <= 1
   claim before Audit.append(decision) { decision.vehicle == vehicle and is_agreed(decision) }
   claim before Audit.append(decision) { is_chosen(lane, decision) }
 
-  // Enter, or a yes, is the last question, and leads to the charge.
+  // Enter, or a yes, is the last question, and leads to the audit line.
   claim before Attendant.ask_class(_) { not is_settled() }
   claim not is_settled() or Audit.append called
 
   // No vehicle is let through unless the audit file has its line, and a repeat is never refused.
   claim if succeeds {
     match result {
-      :charged => Audit.append returned :written(_)
-        or (any Audit.find(id) returned :charged(earlier) {
+      :recorded => Audit.append returned :written(_)
+        or (any Audit.find(id) returned :found(earlier) {
           id == vehicle.id and earlier.has_reading(vehicle)
         })
-        or any Audit.append returned :already_charged(earlier) { earlier.has_reading(vehicle) }
+        or any Audit.append returned :already_recorded(earlier) { earlier.has_reading(vehicle) }
       :reused_id(earlier) => not earlier.has_reading(vehicle)
-        and (Audit.find(vehicle.id) returned :charged(earlier)
-          or Audit.append returned :already_charged(earlier))
+        and (Audit.find(vehicle.id) returned :found(earlier)
+          or Audit.append returned :already_recorded(earlier))
       :put_off(_) => Audit.append never called
     }
   }
 
-  claim after Audit.append returned :written(entry) { Attendant.show(:charged(entry)) called }
+  claim after Audit.append returned :written(entry) { Attendant.show(:recorded(entry)) called }
 
-  // A fare is shown as charged only after its audit line has been written, and a total only as
+  // A charge or a waiver is shown only after its audit line has been written, and a total only as
   // the audit file gave it.
   claim before Attendant.show(notice) {
     match notice {
-      :charged(entry) => Audit.append returned :written(entry)
-      :already_charged(earlier) => earlier.has_reading(vehicle)
-        and (Audit.find(vehicle.id) returned :charged(earlier)
-          or Audit.append returned :already_charged(earlier))
+      :recorded(entry) => Audit.append returned :written(entry)
+      :already_recorded(earlier) => earlier.has_reading(vehicle)
+        and (Audit.find(vehicle.id) returned :found(earlier)
+          or Audit.append returned :already_recorded(earlier))
       :changed(_, _) => false
       :same_as(correction) => last Audit.last_correction returned some(correction)
       :total(summary) => last Audit.summarize returned :summary(summary)
@@ -67,15 +67,15 @@ pub fn serve(lane: ClassTable, vehicle: Vehicle) -> Outcome {
   }
 
   match Audit.find(vehicle.id) {
-    :not_charged => ask_and_charge(lane, vehicle)
-    :charged(earlier) => accept_repeat(vehicle, earlier)
+    :not_found => ask_and_record(lane, vehicle)
+    :found(earlier) => accept_repeat(vehicle, earlier)
     :failed(problem) => fail Stop.audit_failed(problem)
     :timed_out | :canceled | :malformed => fail Stop.interrupted
   }
 }
 
 // The attendant's last answer about this vehicle was Enter for the sensed class, or else asked for
-// what's charged.
+// what's decided.
 spec fn is_chosen(lane: ClassTable, decision: Decision) -> Bool {
   last Attendant.ask_class(decision.vehicle, :arrival) returned :typed(typed)
     and if typed.is_blank() {
@@ -97,7 +97,7 @@ spec fn is_settled() -> Bool {
 }
 
 // Asks until the attendant has settled on a class that may be charged, or on a waiver.
-fn ask_and_charge(lane: ClassTable, vehicle: Vehicle) -> Outcome {
+fn ask_and_record(lane: ClassTable, vehicle: Vehicle) -> Outcome {
   questions.announce(:arrived(vehicle))
   loop {
     invariant not is_settled()  // A question is asked again only if nothing has been settled.
@@ -110,19 +110,19 @@ fn ask_and_charge(lane: ClassTable, vehicle: Vehicle) -> Outcome {
     }
 
     decision = justified else continue
-    if not decision.is_correction() or questions.confirm(decision, :arrival) {
-      return charge(decision)
+    if not decision.differs_from_sensed() or questions.confirm(decision, :arrival) {
+      return record(decision)
     }
   }
 }
 
-fn charge(decision: Decision) -> Outcome {
+fn record(decision: Decision) -> Outcome {
   match Audit.append(decision) {
     :written(entry) => {
-      Attendant.show(:charged(entry))
-      :charged
+      Attendant.show(:recorded(entry))
+      :recorded
     }
-    :already_charged(earlier) => accept_repeat(decision.vehicle, earlier)
+    :already_recorded(earlier) => accept_repeat(decision.vehicle, earlier)
     :failed(problem) => fail Stop.audit_failed(problem)
     :timed_out | :canceled | :malformed => fail Stop.interrupted
   }
@@ -135,6 +135,6 @@ fn accept_repeat(vehicle: Vehicle, earlier: Standing) -> Outcome {
     and earlier.axles == vehicle.axles
   if not is_repeat { return :reused_id(earlier) }
 
-  Attendant.show(:already_charged(earlier))
-  :charged
+  Attendant.show(:already_recorded(earlier))
+  :recorded
 }

@@ -35,7 +35,7 @@ fn audited() -> List<Text> { fixtures.without_times(io.read_text("shift.csv")) }
 
 test "Enter, or the sensed code, charges the sensed class with no more questions" {
   will_type([each("", " ", "bus", "B")])
-  expect serve(lane(), vehicle("7", "BUS", 2)) == :charged
+  expect serve(lane(), vehicle("7", "BUS", 2)) == :recorded
   expect Attendant.shown == [
     "Vehicle 7: sensed BUS (Bus or coach), 2 axles, fare 6.00",
     "Charged 6.00: vehicle 7 as BUS",
@@ -46,7 +46,7 @@ test "Enter, or the sensed code, charges the sensed class with no more questions
 test "a higher class is confirmed, and needs no reason" {
   will_type(["tr"])
   Attendant.confirm.answer_next(:yes)
-  expect serve(lane(), vehicle("7", "BUS", 2)) == :charged
+  expect serve(lane(), vehicle("7", "BUS", 2)) == :recorded
   expect before Audit.append(made) { Attendant.confirm(made) returned :yes }
   expect audited() == ["7,2,BUS,TRUCK,,9.00"]
 }
@@ -55,13 +55,13 @@ test "each audit line is written before its fare is shown as charged" {
   will_type(["", "car", "heavy"])
   Attendant.ask_reason.answer_next(:chosen(:permit))
   for _ in 0..2 { Attendant.confirm.answer_next(:yes) }
-  for id in ["1", "2", "3"] { expect serve(lane(), vehicle(id, "BUS", 2)) == :charged }
+  for id in ["1", "2", "3"] { expect serve(lane(), vehicle(id, "BUS", 2)) == :recorded }
 
   expect before Attendant.show(notice) {
-    if notice is :charged(entry) { Audit.append returned :written(entry) } else { true }
+    if notice is :recorded(entry) { Audit.append returned :written(entry) } else { true }
   }
 
-  expect Attendant.show.calls.count(call => call.args.notice is :charged(_)) == 3
+  expect Attendant.show.calls.count(call => call.args.notice is :recorded(_)) == 3
   expect audited() == ["1,2,BUS,BUS,,6.00", "2,2,BUS,CAR,permit,3.00", "3,2,BUS,HEAVY,,14.00"]
 }
 
@@ -74,7 +74,7 @@ test "a fare isn't shown as charged if its line can't be written" {
 
 test "too many axles refuse a lower class before any reason is asked for" {
   will_type(["car", ""])
-  expect serve(lane(), vehicle("7", "BUS", 3)) == :charged
+  expect serve(lane(), vehicle("7", "BUS", 3)) == :recorded
   expect Attendant.shown[1] == "Refused: CAR allows at most 2 axles, and the sensors measured 3."
   expect Attendant.ask_reason never called
   expect audited() == ["7,3,BUS,BUS,,6.00"]
@@ -85,7 +85,7 @@ test "a correction with no reason, or that isn't confirmed, is dropped along wit
   Attendant.ask_reason.answer_next(:back)
   Attendant.ask_reason.answer_next(:chosen(:permit))
   Attendant.confirm.answer_next(:no)
-  expect serve(lane(), vehicle("7", "BUS", 2)) == :charged
+  expect serve(lane(), vehicle("7", "BUS", 2)) == :recorded
   expect Attendant.shown.count(line => line == "Correction dropped. Nothing has been charged.") == 2
   expect audited() == ["7,2,BUS,BUS,,6.00"]
 }
@@ -107,7 +107,7 @@ test "closing the console at any question charges nothing" {
 
 test "a vehicle that has been charged isn't asked about again" {
   will_type([""])
-  for _ in 0..2 { expect serve(lane(), vehicle("7", "BUS", 2)) == :charged }
+  for _ in 0..2 { expect serve(lane(), vehicle("7", "BUS", 2)) == :recorded }
   expect Attendant.shown[2..] == ["Vehicle 7 was already charged 6.00 as BUS"]
   expect audited().size == 1
 }
@@ -116,7 +116,7 @@ test "a waiver takes any axles, and has a reason, a yes and a line before it's s
   will_type([each("/waive", " /W ")])
   Attendant.ask_reason.answer_next(:chosen(:emergency))
   Attendant.confirm.answer_next(:yes)
-  expect serve(lane(), vehicle("7", "BUS", 9)) == :charged
+  expect serve(lane(), vehicle("7", "BUS", 9)) == :recorded
   expect before Audit.append(made) {
     Attendant.ask_reason(:waiver) called and Attendant.confirm(made) returned :yes
   }
@@ -130,7 +130,7 @@ test "a waiver with no reason, or that isn't confirmed, is dropped along with it
   Attendant.ask_reason.answer_next(:back)
   Attendant.ask_reason.answer_next(:chosen(:unpaid))
   Attendant.confirm.answer_next(:no)
-  expect serve(lane(), vehicle("7", "BUS", 2)) == :charged
+  expect serve(lane(), vehicle("7", "BUS", 2)) == :recorded
   expect Attendant.shown.count(line => line == "Correction dropped. Nothing has been charged.") == 2
   expect audited() == ["7,2,BUS,BUS,,6.00"]
 }

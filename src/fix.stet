@@ -10,7 +10,7 @@ import ./rules { Decision, Vehicle }
 pub fn reopen(lane: ClassTable, id: Str?) {
   // The attendant sees how the vehicle stands before they're asked about it.
   claim before Attendant.ask_class(asked, _) {
-    last Audit.find(id) returned :charged(seen)
+    last Audit.find(id) returned :found(seen)
       and seen.has_reading(asked)
       and Attendant.show(:reopened(seen)) called
   }
@@ -27,7 +27,7 @@ pub fn reopen(lane: ClassTable, id: Str?) {
   claim Audit.amend.calls.size <= 1
   claim before Audit.amend(seen, decision) {
     Audit.find.calls.size == 1
-      and last Audit.find(id) returned :charged(seen)
+      and last Audit.find(id) returned :found(seen)
       and seen.has_reading(decision.vehicle)
       and lane.classes.has(decision.vehicle.sensed)
   }
@@ -60,7 +60,7 @@ pub fn reopen(lane: ClassTable, id: Str?) {
     match notice {
       :changed(entry, _) => Audit.amend returned :written(entry)
       :unchanged(_) => Audit.amend never called
-      :charged(_) | :already_charged(_) => false
+      :recorded(_) | :already_recorded(_) => false
       :same_as(correction) => last Audit.last_correction returned some(correction)
       :total(summary) => last Audit.summarize returned :summary(summary)
       else => true
@@ -75,8 +75,8 @@ pub fn reopen(lane: ClassTable, id: Str?) {
 
 fn find(id: Str?) -> Standing? {
   match Audit.find(id) {
-    :charged(standing) => standing
-    :not_charged => none
+    :found(standing) => standing
+    :not_found => none
     :failed(problem) => fail Stop.audit_failed(problem)
     :timed_out | :canceled | :malformed => fail Stop.interrupted
   }

@@ -1,4 +1,8 @@
 // The audit file's lines, and what they add up to.
+//
+// A vehicle is recorded once it has a line. That line either charges it a class's fare or waives
+// it, and any later one is a change. A correction is a line with a class other than the sensed one,
+// so a waiver isn't one.
 import csv
 import ./classes { Code, Money }
 import ./rules { Decision, Reason, Vehicle }
@@ -73,7 +77,7 @@ pub data Standing {
   lines: Size,
 }
 
-// Whether the lines were written for that very reading, whichever class was charged.
+// Whether the lines were written for that very reading, whatever was decided about it.
 pub spec fn Standing.has_reading(self, vehicle: Vehicle) -> Bool {
   @vehicle == vehicle.id and vehicle.sensed.has_code(@sensed) and @axles == vehicle.axles
 }
@@ -107,7 +111,7 @@ pub type Ledger {
     standing.vehicle == vehicle and standing.sums_up(@entries)
   }
 
-pub spec fn Ledger.has_charged(self, vehicle: Str) -> Bool {
+pub spec fn Ledger.has_line_for(self, vehicle: Str) -> Bool {
   any entry in @entries { entry.vehicle == vehicle }
 }
 
@@ -196,7 +200,7 @@ pub fn Ledger.sums_with(self, entry: Entry) -> (Money, Standing) {
 
 // Returns none if the vehicle has no line.
 pub fn Ledger.find(self, vehicle: Str) -> Standing? {
-  claim (result is not none) == @has_charged(vehicle)
+  claim (result is not none) == @has_line_for(vehicle)
   claim if result is some(standing) { standing.vehicle == vehicle and standing.sums_up(@entries) }
 
   @by_vehicle.get(vehicle)

@@ -12,7 +12,7 @@ import ./keyboard { Keyboard, Keys, PendingKeys }
 import ./shift
 import ./terminal_console { TerminalConsole }
 
-// There's no way to a charge, or to a new audit line, around the functions that keep the rules.
+// There's no way to a new audit line around the functions that keep the rules.
 claim never uses Audit.append except [booth.serve]
 claim never uses Audit.amend except [fix.reopen]
 claim never uses io.Appender.add except [audit.store, audit.load]

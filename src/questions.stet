@@ -80,7 +80,7 @@ fn ask_reason(purpose: Purpose) -> Reason? {
   match Attendant.ask_reason(purpose) {
     :chosen(reason) => reason
     :back => {
-      Attendant.show(:not_corrected)
+      Attendant.show(:abandoned)
       none
     }
     :stopped(why) => fail why
@@ -92,7 +92,7 @@ pub fn confirm(decision: Decision, stage: Stage) -> Bool {
   match Attendant.confirm(decision, stage) {
     :yes => true
     :no => {
-      Attendant.show(:not_corrected)
+      Attendant.show(:abandoned)
       false
     }
     :stopped(why) => fail why

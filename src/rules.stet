@@ -80,4 +80,5 @@ pub fn Decision.fare(self) -> Fare {
   @charged?.fare else 0
 }
 
-pub fn Decision.is_correction(self) -> Bool { @charged != @vehicle.sensed }
+// This is true of a correction, and of a waiver.
+pub fn Decision.differs_from_sensed(self) -> Bool { @charged != @vehicle.sensed }

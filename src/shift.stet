@@ -17,7 +17,7 @@ pub fn run(lane: ClassTable, edit feed: Feed) -> Int {
   // Every amount that's shown as taken or given back is one that the audit file reported.
   claim before Attendant.show(notice) {
     match notice {
-      :charged(entry) => Audit.append returned :written(entry)
+      :recorded(entry) => Audit.append returned :written(entry)
       :changed(entry, _) => Audit.amend returned :written(entry)
       :total(summary) => last Audit.summarize returned :summary(summary)
       else => true
@@ -26,7 +26,7 @@ pub fn run(lane: ClassTable, edit feed: Feed) -> Int {
 
   // No vehicle is waved through on another one's audit line.
   claim before Attendant.show(notice) {
-    if notice is :already_charged(earlier) {
+    if notice is :already_recorded(earlier) {
       last sensors.parse returned vehicle and earlier.has_reading(vehicle)
     }
   }
@@ -42,7 +42,7 @@ pub fn run(lane: ClassTable, edit feed: Feed) -> Int {
   claim before booth.serve(_, vehicle) { last sensors.parse returned vehicle }
   claim before next_line(_, _) { not last booth.serve returned :put_off(_) }
 
-  // One that can't be charged for its id is reported, and counted.
+  // One that can't be recorded for its id is reported, and counted.
   claim after booth.serve returned :reused_id(earlier) {
     any Attendant.show(notice) returned _ { notice is :reused_id(_, shown) and shown == earlier }
   }
@@ -66,7 +66,7 @@ pub fn run(lane: ClassTable, edit feed: Feed) -> Int {
   claim last next_line returned none or list_left_waiting called
   claim before next_line(_, _) { not list_left_waiting called and not next_line failed _ }
 
-  // Every charge is for the latest reading, and is a waiver or one of the lane's classes.
+  // Every first line is for the latest reading, and is a waiver or one of the lane's classes.
   claim before Audit.append(decision) {
     last sensors.parse returned vehicle
       and vehicle == decision.vehicle
@@ -105,13 +105,13 @@ fn serve_all(lane: ClassTable, edit feed: Feed, edit bad_readings: Int) {
   }
 }
 
-// If the vehicle can't be charged for its id, this returns the vehicle that has that id.
+// If the vehicle can't be recorded for its id, this returns the vehicle that has that id.
 fn serve_between_fixes(lane: ClassTable, vehicle: Vehicle) -> Standing? {
   claim if booth.serve returned :reused_id(_) { succeeds and result is not none }
 
   loop {
     match booth.serve(lane, vehicle) {
-      :charged => return none
+      :recorded => return none
       :reused_id(earlier) => return earlier
       :put_off(id) => fix.reopen(lane, id)
     }
