@@ -1,7 +1,8 @@
-// Splits the sensors' file or pipe into lines.
+// The feed, which is the file or pipe that the sensors write to. This splits it into lines.
 import io
 import system { Stat }
 import tasks
+import ./encoding { byte_order_mark }
 import ./pipe { Leftover, Pipe }
 
 pub type Feed = file(FeedFile) | pipe(Pipe)
@@ -14,8 +15,6 @@ pub type FeedFile { path: Path, opened: Stat?, original: List<u8>, reader: io.Re
 pub type FeedResult = line(List<u8>) | ended | not_yet | failed(Text)
 
 const changed = FeedResult.failed("the file has changed. Restart to read the rest")
-
-const byte_order_mark: Str = "\u{feff}"
 
 pub fn Feed.open(take path: Path) -> Feed {
   opened = io.stat(path)

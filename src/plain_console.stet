@@ -2,6 +2,7 @@
 import io
 import system
 import ./attendant { Attendant, Stage, Stop }
+import ./encoding { byte_order_mark }
 import ./rules { Decision, Purpose, Vehicle }
 
 pub fn ask_class(vehicle: Vehicle, stage: Stage) -> Attendant.ask_class {
@@ -74,8 +75,6 @@ pub fn answer_in(line: [u8]) -> Text {
   if answer.is_blank() and line.last() != '\n' { fail Stop.closed }
   answer
 }
-
-const byte_order_mark: Str = "\u{feff}"
 
 // Returns the next line with its line break, or else all that's left. It reads no further.
 fn read_raw_line() -> List<u8> {

@@ -1,4 +1,4 @@
-// The sensors' feed, which has a line such as "1041 CAR 2" for each vehicle.
+// Parses a reading, which is the line such as "1041 CAR 2" that the sensors write for a vehicle.
 import ./classes { ClassTable, Code }
 import ./rules { Vehicle }
 
