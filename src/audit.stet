@@ -2,6 +2,7 @@
 import io
 import ./classes { Code, Money }
 import ./ledger { Correction, Entry, Ledger, Standing }
+import ./mending { Repair }
 import ./rules { Decision }
 
 // `vehicles` leaves out those that stand waived.
@@ -166,7 +167,7 @@ pub AuditFile is Audit {
     claim if result is :summary(summary) {
       last io.File.read_all(file, _) returned found
         and file.name == @path.display()
-        and ledger.rows_of(ledger.mended(found)) is some(rows)
+        and ledger.rows_of(Repair.of(found).mended()) is some(rows)
         and summary.total == rows.sum(row => row.fare)
         and @known.entries == rows
     }
@@ -244,8 +245,8 @@ fn load(edit log: io.Appender, earlier: Ledger) -> Ledger {
   claim if succeeds {
     last io.File.read_all(file, _) returned found
       and file.name == (old log).file.name
-      and result.entries == ledger.rows_of(ledger.mended(found))
-      and if found.size == old log.size { log.contents(found) == ledger.mended(found) }
+      and result.entries == ledger.rows_of(Repair.of(found).mended())
+      and if found.size == old log.size { log.contents(found) == Repair.of(found).mended() }
   }
 
   claim if succeeds { log.synced_size == log.size and result.covers(earlier) }
@@ -254,30 +255,39 @@ fn load(edit log: io.Appender, earlier: Ledger) -> Ledger {
   }
 
   contents = log.file.read_all()
-  kept = ledger.without_unfinished_line(contents)
-  unfinished = contents[kept.size..]
-  ending = ledger.missing_ending(kept)
-  loaded = Ledger.parse(ledger.mended(contents))
-  if loaded.is_in_doubt(kept, unfinished) { fail AuditError.last_line_in_doubt }
+  repair = Repair.of(contents)
+  loaded = Ledger.parse(repair.mended())
+  if repair.is_in_doubt(loaded.entries) { fail AuditError.last_line_in_doubt }
+  refuse_lost_lines(loaded, earlier)
+  refuse_negative_sums(loaded)
+  mend(edit log, repair)
+  loaded
+}
+
+fn refuse_lost_lines(loaded: Ledger, earlier: Ledger) {
   for vehicle, known in earlier.by_vehicle {
     is_kept = loaded.by_vehicle.get(vehicle) is some(now) and now.lines >= known.lines
     if not is_kept { fail AuditError.line_lost(known.vehicle) }
   }
+}
 
+fn refuse_negative_sums(loaded: Ledger) {
   for _, standing in loaded.by_vehicle {
     if standing.paid < 0 { fail AuditError.paid_less_than_nothing(standing.vehicle) }
   }
+}
 
-  if not unfinished.is_empty() {
-    log.cut_to(kept.size)
+fn mend(edit log: io.Appender, repair: Repair) {
+  if not repair.unfinished.is_empty() {
+    log.cut_to(repair.kept.size)
     log.sync()  // Otherwise a power cut could mix the removed bytes with the next ones.
-    Log.line("booth: removed an unfinished line from the audit file: {unfinished.utf8_lossy()}")
+    removed = repair.unfinished.utf8_lossy()
+    Log.line("booth: removed an unfinished line from the audit file: {removed}")
   }
 
-  if not ending.is_empty() { log.add(ending) }
+  if not repair.ending.is_empty() { log.add(repair.ending) }
 
   // A console that was killed may not have synced its last line, which is about to count as
   // recorded.
   log.sync()
-  loaded
 }

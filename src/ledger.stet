@@ -205,101 +205,3 @@ pub fn Ledger.find(self, vehicle: Str) -> Standing? {
 
   @by_vehicle.get(vehicle)
 }
-
-// Returns what has to be added to a file before the next line can be.
-pub fn missing_ending(contents: [u8]) -> Text {
-  if contents.is_empty() { header() } else if contents.ends_with("\n") { "" } else { "\n" }
-}
-
-// Returns the file as it is once it's ready for the next line.
-pub fn mended(contents: [u8]) -> List<u8> {
-  // It makes up no row.
-  spec whole = without_unfinished_line(contents)
-  claim if whole.is_empty() {
-    result == header().bytes
-  } else {
-    result == whole or result == whole + ['\n']
-  }
-
-  kept = without_unfinished_line(contents)
-  concat([kept, missing_ending(kept)])
-}
-
-// Returns the file without any last line that a crash left unfinished. Such a line is cut short, or
-// after a power cut has zeros in it, and its fare was never shown as charged. A line that lacks
-// only its line break is kept, since an editor may have saved the file that way.
-pub fn without_unfinished_line(contents: [u8]) -> [u8] {
-  claim result.is_prefix_of(contents)
-
-  // A row is kept if anything was written after it, or if it has its line break and no zeros.
-  claim every end, byte in contents {
-    if byte == '\n' and any later in end + 1..contents.size { contents[later] != 0 } {
-      end < result.size
-    }
-  }
-
-  claim every end, byte in contents {
-    if byte == '\n' and contents[..end].has('\n') and not contents[..end].has(0) {
-      end < result.size
-    }
-  }
-
-  written = contents[..(contents.find_last_where(byte => byte != 0) else -1) + 1]
-  at = (written.strip_suffix("\n") else written).find_last('\n') else {
-    return if is_unfinished_header(written) { [] } else { written }
-  }
-
-  last_line = written[at + 1..]
-  is_finished = not last_line.has(0) and (last_line.ends_with("\n") or not is_cut_short(last_line))
-  if is_finished { written } else { written[..at + 1] }
-}
-
-fn is_unfinished_header(line: [u8]) -> Bool {
-  whole = header()
-  if line == whole.bytes { return false }
-  for at, byte in line {
-    if byte != 0 and whole.get(at) != byte { return false }
-  }
-
-  true
-}
-
-// Whether the line could be the start of one that a console writes, short of its whole fare.
-fn is_cut_short(line: [u8]) -> Bool {
-  for column, cell in line.split(',').list() {
-    is_start = match csv.column_names<Entry>().get(column) else return false {
-      "time" => starts_time(cell)
-      "axles" => is_digits(cell)
-      "reason" => Reason.all.any(reason => reason.name.bytes.starts_with(cell))
-      "fare" => starts_fare(cell)
-      else => cell.is_empty() or Code.of(cell.utf8_lossy()) is not none
-    }
-
-    if not is_start { return false }
-  }
-
-  true
-}
-
-fn starts_time(cell: [u8]) -> Bool {
-  shape = cell.map(byte => if byte.is_digit() { u8('0') } else { byte })
-  "0000-00-00T00:00:00.000Z".bytes.starts_with(shape)
-    or "0000-00-00T00:00:00.000000Z".bytes.starts_with(shape)
-}
-
-fn starts_fare(cell: [u8]) -> Bool {
-  (whole, cents) = (cell.strip_prefix("-") else cell).cut('.')
-  places = cents else []
-  is_digits(whole) and is_digits(places) and places.size < Money.places
-}
-
-fn is_digits(cell: [u8]) -> Bool { cell.all(byte => byte.is_digit()) }
-
-// Whether the `unfinished` line after `kept`, which are this ledger's lines, may be whole after
-// all. A spreadsheet saves 4.50 as 4.5, so a short fare only points to a crash if the rest of the
-// file is just as a console writes it.
-pub fn Ledger.is_in_doubt(self, kept: [u8], unfinished: [u8]) -> Bool {
-  if kept.is_empty() or unfinished.has(0) { return false }
-  reaches_fare = unfinished.split(',').count() == csv.column_names<Entry>().size
-  reaches_fare and kept != (header() + @entries.map(entry => entry.line()).join("")).bytes
-}

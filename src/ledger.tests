@@ -1,5 +1,6 @@
 import csv
 import ./fixtures { class, vehicle }
+import ./mending { Repair }
 
 const first_line: Str = "time,vehicle,axles,sensed,charged,reason,fare\n"
 
@@ -85,11 +86,11 @@ test "a vehicle's sum that can't be counted is refused, even if the total can be
 }
 
 test "any entry reads back as it was written" (entry: Entry) {
-  expect Ledger.parse(mended(header() + entry.line())).entries == [entry]
+  expect Ledger.parse(Repair.of(header() + entry.line()).mended()).entries == [entry]
 }
 
 test "a code that looks like a number, a Bool or nothing reads back as it was written" {
   code: Code = each("007", "1e5", "0x10", "1-2", "1_000", "true", "null", "none", "NA", "time")
   entry = Entry { ..entry_for(code, 0), sensed: code, charged: code }
-  expect Ledger.parse(mended(header() + entry.line())).entries == [entry]
+  expect Ledger.parse(Repair.of(header() + entry.line()).mended()).entries == [entry]
 }
