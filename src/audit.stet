@@ -109,7 +109,13 @@ pub AuditFile is Audit {
     // The file is read again unless it hasn't changed since the last turn.
     claim before store(log, _) { log.change is :same or load returned _ }
 
-    @write(decision) catch e { :failed("{e}") }
+    {
+      log = @begin_turn()
+      if @known.find(decision.vehicle.id) is some(earlier) { return :already_recorded(earlier) }
+      :written(@finish_turn(log, Entry.of(decision, 0, Clock.now())))
+    } catch e {
+      :failed("{e}")
+    }
   }
 
   fn amend(edit self, seen: Standing, decision: Decision) -> Audit.amend {
@@ -143,7 +149,13 @@ pub AuditFile is Audit {
         }
     }
 
-    @write_change(seen, decision) catch e { :failed("{e}") }
+    {
+      log = @begin_turn()
+      if @known.find(decision.vehicle.id) != seen { return :changed_elsewhere }
+      :written(@finish_turn(log, Entry.of(decision, seen.paid, Clock.now())))
+    } catch e {
+      :failed("{e}")
+    }
   }
 
   fn find(edit self, vehicle: Str?) -> Audit.find {
@@ -189,20 +201,6 @@ pub AuditFile is Audit {
 
     @corrected
   }
-}
-
-fn AuditFile.write(edit self, decision: Decision) -> Audit.append {
-  log = @begin_turn()
-  if @known.find(decision.vehicle.id) is some(earlier) { return :already_recorded(earlier) }
-
-  :written(@finish_turn(log, Entry.of(decision, 0, Clock.now())))
-}
-
-fn AuditFile.write_change(edit self, seen: Standing, decision: Decision) -> Audit.amend {
-  log = @begin_turn()
-  if @known.find(decision.vehicle.id) != seen { return :changed_elsewhere }
-
-  :written(@finish_turn(log, Entry.of(decision, seen.paid, Clock.now())))
 }
 
 fn AuditFile.finish_turn(edit self, take log: io.Appender, take entry: Entry) -> Entry {
