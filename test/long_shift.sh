@@ -2,6 +2,7 @@
 # Resumes a shift that's far longer than any real one, and checks its total against the audit file.
 set -eu
 
+# Unlike the sample's, these fares have cents that would show a rounding error in a long sum.
 printf 'code,name,max_axles,fare\nCAR,Car,2,3.10\nBUS,Bus,3,6.25\n' > classes.csv
 seq 50500 | sed 's/$/ BUS 2/' > feed
 echo 'time,vehicle,axles,sensed,charged,reason,fare' > shift.csv

@@ -7,15 +7,13 @@ import socket
 import subprocess
 import termios
 
-READINGS = b"1 CAR 2\n\n2 BUS 2\n"
+from harness import PATIENCE, command
 
-with open("classes.csv", "w") as table:
-    table.write("code,name,max_axles,fare\nCAR,Car,2,3.00\nBUS,Bus,3,6.00\n")
+READINGS = b"1 CAR 2\n\n2 BUS 2\n"
 
 
 def run(sensors, **options):
-    command = [os.environ["PROGRAM"], "--classes", "classes.csv", "--audit", "shift.csv", "--sensors", sensors]
-    return subprocess.run(command, capture_output=True, timeout=30, **options)
+    return subprocess.run(command(sensors), capture_output=True, timeout=PATIENCE, **options)
 
 
 def expect_refusal(sensors, **options):
