@@ -2,6 +2,7 @@ import io
 import printf
 import system { FakeDisk }
 import ./fixtures { class, vehicle }
+import ./main { audited_on_fake_disk }
 
 with Fs, Disk, FileInfo, FileControl = FakeDisk.new()
 
@@ -69,7 +70,7 @@ test "each change adds a line with the money that moved, which survives a power 
   _ = charge("1", "CAR")
   for decision in [raised("1", "BUS"), waived("1"), raised("1", "CARTR")] { _ = change(decision) }
   Disk.restart(each(0..10))
-  expect fixtures.without_times(io.read_text(path))
+  expect audited_on_fake_disk()
     == ["1,2,CAR,CAR,,3.00", "1,2,CAR,BUS,,3.00", "1,2,CAR,,unpaid,-6.00", "1,2,CAR,CARTR,,4.50"]
   expect Audit.summarize() == :summary(Summary { vehicles: 1, total: 4.5 })
 }

@@ -1,7 +1,7 @@
-import io
 import system { FakeDisk }
 import ./audit { AuditFile }
 import ./fixtures { lane, vehicle }
+import ./main { audited_on_fake_disk }
 
 // An attendant who closes the console, unless a test has given another answer.
 type FakeAttendant { shown: List<Text> = [] }
@@ -31,8 +31,6 @@ fn will_type(lines: [Str]) {
   for line in lines { Attendant.ask_class.answer_next(:typed(line)) }
 }
 
-fn audited() -> List<Text> { fixtures.without_times(io.read_text("shift.csv")) }
-
 test "Enter, or the sensed code, charges the sensed class with no more questions" {
   will_type([each("", " ", "bus", "B")])
   expect serve(lane(), vehicle("7", "BUS", 2)) == :recorded
@@ -40,7 +38,7 @@ test "Enter, or the sensed code, charges the sensed class with no more questions
     "Vehicle 7: sensed BUS (Bus or coach), 2 axles, fare 6.00",
     "Charged 6.00: vehicle 7 as BUS",
   ]
-  expect audited() == ["7,2,BUS,BUS,,6.00"]
+  expect audited_on_fake_disk() == ["7,2,BUS,BUS,,6.00"]
 }
 
 test "a higher class is confirmed, and needs no reason" {
@@ -48,7 +46,7 @@ test "a higher class is confirmed, and needs no reason" {
   Attendant.confirm.answer_next(:yes)
   expect serve(lane(), vehicle("7", "BUS", 2)) == :recorded
   expect before Audit.append(made) { Attendant.confirm(made) returned :yes }
-  expect audited() == ["7,2,BUS,TRUCK,,9.00"]
+  expect audited_on_fake_disk() == ["7,2,BUS,TRUCK,,9.00"]
 }
 
 test "each audit line is written before its fare is shown as charged" {
@@ -62,14 +60,15 @@ test "each audit line is written before its fare is shown as charged" {
   }
 
   expect Attendant.show.calls.count(call => call.args.notice is :recorded(_)) == 3
-  expect audited() == ["1,2,BUS,BUS,,6.00", "2,2,BUS,CAR,permit,3.00", "3,2,BUS,HEAVY,,14.00"]
+  expect audited_on_fake_disk()
+    == ["1,2,BUS,BUS,,6.00", "2,2,BUS,CAR,permit,3.00", "3,2,BUS,HEAVY,,14.00"]
 }
 
 test "a fare isn't shown as charged if its line can't be written" {
   will_type([""])
   Fs.free_bytes = 0
   expect serve(lane(), vehicle("7", "BUS", 2)) fails :audit_failed(_)
-  expect Attendant.shown.size == 1 and audited().is_empty()
+  expect Attendant.shown.size == 1 and audited_on_fake_disk().is_empty()
 }
 
 test "too many axles refuse a lower class before any reason is asked for" {
@@ -77,7 +76,7 @@ test "too many axles refuse a lower class before any reason is asked for" {
   expect serve(lane(), vehicle("7", "BUS", 3)) == :recorded
   expect Attendant.shown[1] == "Refused: CAR allows at most 2 axles, and the sensors measured 3."
   expect Attendant.ask_reason never called
-  expect audited() == ["7,3,BUS,BUS,,6.00"]
+  expect audited_on_fake_disk() == ["7,3,BUS,BUS,,6.00"]
 }
 
 test "a correction with no reason, or that isn't confirmed, is dropped along with its reason" {
@@ -87,7 +86,7 @@ test "a correction with no reason, or that isn't confirmed, is dropped along wit
   Attendant.confirm.answer_next(:no)
   expect serve(lane(), vehicle("7", "BUS", 2)) == :recorded
   expect Attendant.shown.count(line => line == "Correction dropped. Nothing has been charged.") == 2
-  expect audited() == ["7,2,BUS,BUS,,6.00"]
+  expect audited_on_fake_disk() == ["7,2,BUS,BUS,,6.00"]
 }
 
 test "an unknown or ambiguous code lists the choices, and asks again" {
@@ -109,7 +108,7 @@ test "a vehicle that has been charged isn't asked about again" {
   will_type([""])
   for _ in 0..2 { expect serve(lane(), vehicle("7", "BUS", 2)) == :recorded }
   expect Attendant.shown[2..] == ["Vehicle 7 was already charged 6.00 as BUS"]
-  expect audited().size == 1
+  expect audited_on_fake_disk().size == 1
 }
 
 test "a waiver takes any axles, and has a reason, a yes and a line before it's shown" {
@@ -122,7 +121,7 @@ test "a waiver takes any axles, and has a reason, a yes and a line before it's s
   }
 
   expect Attendant.shown[1..] == ["Waived vehicle 7"]
-  expect audited() == ["7,9,BUS,,emergency,0.00"]
+  expect audited_on_fake_disk() == ["7,9,BUS,,emergency,0.00"]
 }
 
 test "a waiver with no reason, or that isn't confirmed, is dropped along with its reason" {
@@ -132,5 +131,5 @@ test "a waiver with no reason, or that isn't confirmed, is dropped along with it
   Attendant.confirm.answer_next(:no)
   expect serve(lane(), vehicle("7", "BUS", 2)) == :recorded
   expect Attendant.shown.count(line => line == "Correction dropped. Nothing has been charged.") == 2
-  expect audited() == ["7,2,BUS,BUS,,6.00"]
+  expect audited_on_fake_disk() == ["7,2,BUS,BUS,,6.00"]
 }

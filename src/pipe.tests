@@ -1,48 +1,39 @@
 // These tests have the sensors on a fake named pipe.
-import io
-import system { FakeDisk, FakeEnv, FakeLog, FakeStdin, FakeStdout, OpenFile }
-import unix { FakeTerminal }
+import system { FakeStdin, OpenFile }
 import ./attendant { Attendant }
 import ./audit { Audit, AuditFile }
 import ./feed { Feed, FeedResult }
 import ./fixtures
-import ./main as program
+import ./main as program { save_lane }
 import ./sensors { BadReading }
 import ./shift
 import ./terminal_console { TerminalConsole }
 
-with Fs, Disk, FileInfo, FileControl = FakeDisk.new(),
-  Env = FakeEnv {
-    arguments: ["--classes", "classes.csv", "--sensors", "lane", "--audit", "shift.csv"],
-    trusts_arguments: true,
-  },
-  Stdout, Console = FakeStdout.new(),
-  Log = FakeLog.new(),
-  Terminal = FakeTerminal { attached: false }
+with program
 
 type ReadSize = Int where 1 <= it <= 40
 
 // What a read finds once it has had all that the sensors wrote.
 type Afterward = silence | end | error
 
-// Makes "lane" a pipe, which gives at most `read_size` bytes to each read, after `delay`.
+// Makes "feed" a pipe, which gives at most `read_size` bytes to each read, after `delay`.
 type FakePipe { unread: List<u8>, read_size: ReadSize, afterward: Afterward, delay: Duration = 0s }
 
-fn is_lane(file: OpenFile) -> Bool {
+fn is_feed(file: OpenFile) -> Bool {
   Disk.stat_file(file) is :ok(stat)
-    and Fs.stat_path(:path("lane")) is :ok(lane)
-    and stat.is_same_file(lane)
+    and Fs.stat_path(:path("feed")) is :ok(named)
+    and stat.is_same_file(named)
 }
 
 FakePipe is Disk {
   fn stat_file(self, file: OpenFile) -> Disk.stat_file {
     answer = Disk.stat_file(file)
-    if is_lane(file) and answer is :ok(stat) { return :ok(system.Stat { ..stat, kind: :pipe }) }
+    if is_feed(file) and answer is :ok(stat) { return :ok(system.Stat { ..stat, kind: :pipe }) }
     answer
   }
 
   fn size(self, file: OpenFile) -> Disk.size {
-    if is_lane(file) { :failed(:invalid) } else { Disk.size(file) }
+    if is_feed(file) { :failed(:invalid) } else { Disk.size(file) }
   }
 
   fn read_at_yielding(
@@ -51,7 +42,7 @@ FakePipe is Disk {
     at: Int,
     edit into: [u8],
   ) -> Disk.read_at_yielding {
-    if not is_lane(file) { return Disk.read_at_yielding(file, at, edit into) }
+    if not is_feed(file) { return Disk.read_at_yielding(file, at, edit into) }
     if @delay > 0s and tasks.sleep(@delay) is not :woke { return :timed_out }
     if @unread.is_empty() {
       return match @afterward {
@@ -97,9 +88,9 @@ FakePipe is Disk {
 
 // Returns the lines that a feed gives for a pipe with these bytes, and how it ends.
 fn through_pipe(contents: [u8]) -> (List<List<u8>>, FeedResult) {
-  io.save("lane", "")
+  save_lane("")
   with Disk = FakePipe { unread: contents, read_size: 40, afterward: :end } {
-    var feed = Feed.open("lane"), lines = List<List<u8>>()
+    var feed = Feed.open("feed"), lines = List<List<u8>>()
     loop {
       heard = feed.read()
       :line(line) = heard else return (lines, heard)
@@ -129,8 +120,7 @@ test "a pipe gives just the lines that were ended, and says if there was more" (
 data Run { exit_code: u8, verdicts: List<Text>, unread: List<u8> }
 
 fn run_on(take pipe: FakePipe, answers: Str) -> Run {
-  io.save("classes.csv", fixtures.classes_csv)
-  io.save("lane", "")
+  save_lane("")
   with Stdin = FakeStdin.new(answers), Disk = take pipe {
     exit_code = program.main()
     verdicts = Stdout.out.utf8_lossy()
@@ -173,13 +163,11 @@ LeavingAttendant is Attendant {
 }
 
 test "a line that arrives together with /quit is listed"
-    with Stdin = FakeStdin.new(""),
-      Audit = AuditFile.open("shift.csv"),
-      Attendant = TerminalConsole.new(fixtures.lane()) {
-  io.save("lane", "")
+    with Stdin = FakeStdin.new(""), Attendant = TerminalConsole.new(fixtures.lane()) {
+  save_lane("")
   slow = FakePipe { unread: "1 CAR 2\n".bytes, read_size: 40, afterward: :silence, delay: 1s }
-  with Disk = take slow, Attendant = LeavingAttendant {} {
-    var feed = Feed.open("lane")
+  with Disk = take slow, Audit = AuditFile.open("shift.csv"), Attendant = LeavingAttendant {} {
+    var feed = Feed.open("feed")
     expect shift.run(fixtures.lane(), edit feed) == 0
   }
 

@@ -1,4 +1,5 @@
 // What the tests share that run the real main on a simulated machine.
+import extra/tui
 import server/scenarios {
   CommandResult, HostProcess, read_file, run_command, start_command, wait, write_file,
 }
@@ -62,4 +63,27 @@ pub fn write_audit(lines: [Str]) {
 
 pub fn totals(outcome: CommandResult) -> List<Str> {
   outcome.stdout.lines().filter_map(line => line.strip_prefix("Shift total: "))
+}
+
+// Starts a console at a terminal, with these environment variables, and waits for its first
+// question.
+pub fn at_terminal(feed: Str, variables: Str, scene: fn(HostProcess)) {
+  with_feed(feed, () => {
+    console = start_command("{variables} {arguments}", has_terminal: true)
+    press(console, "", "Class [")
+    scene(console)
+  })
+}
+
+pub fn screen(console: HostProcess) -> Text {
+  var pane = tui.Pane.new(80, 24, 0)
+  _ = pane.push(console.terminal_output().bytes)
+  pane.frame(0).text()
+}
+
+// Types the keys, and checks that the screen then shows the text.
+pub fn press(console: HostProcess, keys: Str, expected: Str) {
+  console.type_text(keys)
+  wait(1s)
+  expect screen(console).contains(expected)
 }

@@ -1,37 +1,7 @@
 // These tests run the real main at a simulated terminal.
-import extra/tui
-import server/scenarios { HostProcess, becomes_true, read_file, start_command, wait }
+import server/scenarios { HostProcess, wait }
 import ./fixtures
-import ./main as program
-
-fn at_terminal(feed: Str, variables: Str, scene: fn(HostProcess)) {
-  files: List<(Str, [u8])> = [("classes.csv", fixtures.classes_csv), ("feed", feed)]
-  scenarios.run(program.main, autostart: false, files: files, () => {
-    console = start_command(
-      "{variables} --classes classes.csv --sensors feed --audit shift.csv",
-      has_terminal: true,
-    )
-    press(console, "", "Class [")
-    scene(console)
-  })
-}
-
-fn screen(console: HostProcess) -> Text {
-  var pane = tui.Pane.new(80, 24, 0)
-  _ = pane.push(console.terminal_output().bytes)
-  pane.frame(0).text()
-}
-
-// Types the keys, and checks that the screen then shows the text.
-fn press(console: HostProcess, keys: Str, expected: Str) {
-  console.type_text(keys)
-  wait(1s)
-  expect screen(console).contains(expected)
-}
-
-fn audited() -> List<Text> {
-  fixtures.without_times(read_file("shift.csv") else panic("the audit file exists"))
-}
+import ./scenes { at_terminal, audited, press, screen }
 
 test "Tab completes a code, and the reason comes from a menu" with scenarios {
   at_terminal("1 TRUCK 3\n", "", console => {

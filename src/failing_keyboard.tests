@@ -1,21 +1,11 @@
-// These tests run the real main on fakes that fail in the middle of a shift.
-import io
-import system { FakeDisk, FakeEnv, FakeLog, FakeStdin, FakeStdout }
-import unix { FakeTerminal }
+// These tests have a keyboard that fails or hangs up in the middle of a shift.
+import system { FakeStdin }
+import ./attendant { Attendant }
 import ./fixtures
-import ./main as program
+import ./main as program { audited_on_fake_disk, save_lane }
 import ./terminal_console { TerminalConsole }
 
-with Fs, Disk, FileInfo, FileControl = FakeDisk.new(),
-  Env = FakeEnv {
-    arguments: ["--classes", "classes.csv", "--sensors", "feed", "--audit", "shift.csv"],
-    trusts_arguments: true,
-  },
-  Stdout, Console = FakeStdout.new(),
-  Log = FakeLog.new(),
-  Terminal = FakeTerminal { attached: false }
-
-fn audited() -> List<Text> { fixtures.without_times(io.read_text("shift.csv")) }
+with program
 
 // Fails where the input would have ended.
 type FailingKeyboard {}
@@ -30,8 +20,7 @@ FailingKeyboard is Stdin {
 }
 
 test "a keyboard that fails at any question stops the console, and a half-typed answer isn't one" {
-  io.save("classes.csv", fixtures.classes_csv)
-  io.save("feed", "1 CAR 2\n2 BUS 2\n")
+  save_lane("1 CAR 2\n2 BUS 2\n")
   keys = "\n" + each("", "bus", "car\n", "car\n1", "car\n1\n", "car\n1\ny")
   with Stdin = FakeStdin.new(keys) {
     with Stdin = FailingKeyboard {} { expect program.main() == 3 }
@@ -40,7 +29,7 @@ test "a keyboard that fails at any question stops the console, and a half-typed 
   expect Log.lines
     == [`booth: can't read the attendant's answer: "standard input": the system reported an error`]
   expect Stdout.out.utf8_lossy().count("Charged") == 1
-  expect audited() == ["1,2,CAR,CAR,,3.00"]
+  expect audited_on_fake_disk() == ["1,2,CAR,CAR,,3.00"]
 }
 
 test "a keyboard that hung up just before the lane was empty isn't taken for a pipe"
@@ -52,8 +41,7 @@ test "a keyboard that hung up just before the lane was empty isn't taken for a p
 }
 
 test "a keyboard that ends or fails as a vehicle is shown stops the console" {
-  io.save("classes.csv", fixtures.classes_csv)
-  io.save("feed", "1 CAR 2\n")
+  save_lane("1 CAR 2\n")
   Terminal.is_terminal.answer_next(true)
   with Stdin = FakeStdin.new("\n") {
     if each(true, false) {
@@ -63,5 +51,5 @@ test "a keyboard that ends or fails as a vehicle is shown stops the console" {
     }
   }
 
-  expect Stdout.out.utf8_lossy().contains("Vehicle 1") and audited().is_empty()
+  expect Stdout.out.utf8_lossy().contains("Vehicle 1") and audited_on_fake_disk().is_empty()
 }
