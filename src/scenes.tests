@@ -27,6 +27,10 @@ pub const waiver_menu: Str = """
   Reason [1-3, or Enter to go back]:
   """
 
+pub fn reused_id(line_number: Int, id: Str, reading: Str) -> Text {
+  "NOT CHARGED: sensor line {line_number}: vehicle {id} was already charged with a different reading ({reading})"
+}
+
 pub fn with_feed(feed: Str, scene: fn()) {
   scenarios.run(
     program.main,
