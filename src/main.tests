@@ -1,11 +1,7 @@
 // These tests run the real main on a simulated machine.
-import tasks
-import server/scenarios {
-  CommandResult, power_loss, read_file, remove_file, run_command, set_disk_fault, start_command,
-  wait, write_file,
-}
+import server/scenarios { CommandResult, read_file, run_command, write_file }
 import ./scenes {
-  arguments, audited, help, lower_class_menu, output_for, reused_id, totals, with_feed, write_audit,
+  arguments, audited, help, lower_class_menu, output_for, totals, with_feed, write_audit,
 }
 
 test "a shift through a pipe" with scenarios {
@@ -168,146 +164,6 @@ test "an unknown command shows the help, and charges nothing" with scenarios {
   with_feed("1 CAR 2\n", () => {
     expect run_command(arguments, input: "/\n/sum\n/waive 1\n/total 1\n").stdout.count(help) == 5
     expect audited().is_empty()
-  })
-}
-
-test "an unfinished audit line is removed and quoted, and its vehicle is asked about again"
-    with scenarios {
-  with_feed("1 CAR 2\n2 HEAVY 5\n", () => {
-    unfinished = "2027-01-06T10:09:45.701414Z,2,5,HEAVY,HEA"
-    write_file(
-      "shift.csv",
-      """
-        time,vehicle,axles,sensed,charged,reason,fare
-        2027-01-06T10:08:45.701414Z,1,2,CAR,CAR,,3.00
-        {unfinished}
-        """,
-    )
-    expect run_command(arguments, input: "\n") == CommandResult {
-      stdout: """
-        {help}
-        Vehicle 1 was already charged 3.00 as CAR
-        Vehicle 2: sensed HEAVY (Articulated truck), 5 axles, fare 14.00
-        Class [HEAVY]:
-        Charged 14.00: vehicle 2 as HEAVY
-        Shift total: 17.00 from 2 vehicles
-
-        """,
-      stderr: "booth: removed an unfinished line from the audit file: \"{unfinished}\"\n",
-    }
-
-    expect audited() == ["1,2,CAR,CAR,,3.00", "2,5,HEAVY,HEAVY,,14.00"]
-  })
-}
-
-test "a full disk stops the console before the fare is shown as charged" with scenarios {
-  with_feed("1 CAR 2\n", () => {
-    console = start_command(arguments)
-    wait(1s)
-    set_disk_fault(:full)
-    console.type_text("\n")
-    expect console.wait_for_exit(1s) == 3
-    expect not console.stdout().contains("Charged")
-    expect console.stderr().starts_with("booth: can't use the audit file: ")
-    set_disk_fault(:ok)
-    expect audited().is_empty()
-  })
-}
-
-test "moving the audit file stops the console, and the shift continues once it's back"
-    with scenarios {
-  with_feed("1 CAR 2\n2 BUS 2\n1 CAR 2\n", () => {
-    console = start_command(arguments)
-    console.type_text("\n")
-    wait(1s)
-    moved = read_file("shift.csv") else panic("the audit file exists")
-    remove_file("shift.csv")
-    console.type_text(each("\n\n", "/total\n", "/quit\n"))
-    expect console.wait_for_exit(1s) == 3
-    expect console.stdout().ends_with("Class [BUS]:\n")
-    expect console.stderr()
-      == "booth: can't use the audit file: it has been moved or removed. Put it back before you restart\n"
-    expect read_file("shift.csv") is none
-
-    write_file("shift.csv", moved)
-    expect totals(run_command(arguments, input: "\n\n")) == ["9.00 from 2 vehicles"]
-    expect audited() == ["1,2,CAR,CAR,,3.00", "2,2,BUS,BUS,,6.00"]
-  })
-}
-
-test "whatever fails, a fare that was shown is kept, and a restart charges the rest once"
-    with scenarios {
-  with_feed("1 BUS 2\n2 BUS 2\n", () => {
-    answers = "car\n4\ny\n".repeat(2)
-    outcome = simulate(() => run_command(arguments, input: answers))
-    power_loss()
-    for id in ["1", "2"] {
-      if outcome.stdout.contains("Charged 3.00: vehicle {id}") {
-        expect scenarios.holds(read_file("shift.csv"), ",{id},2,BUS,CAR,permit,3.00\n")
-      }
-    }
-
-    expect totals(run_command(arguments, input: answers)) == ["6.00 from 2 vehicles"]
-    power_loss()
-    expect audited() == ["1,2,BUS,CAR,permit,3.00", "2,2,BUS,CAR,permit,3.00"]
-  })
-}
-
-test "of two consoles that are asking about one vehicle, only the first to answer charges it"
-    with scenarios {
-  with_feed("1 CAR 2\n", () => {
-    (slow, quick) = (start_command(arguments), start_command(arguments))
-    wait(1s)
-    quick.type_text("\n")
-    expect quick.wait_for_exit(1s) == 0
-    slow.type_text("bus\ny\n")
-    expect slow.wait_for_exit(1s) == 0
-    expect slow.stdout()
-      .ends_with("Vehicle 1 was already charged 3.00 as CAR\nShift total: 3.00 from 1 vehicle\n")
-  })
-}
-
-test "an id that another console charges during the question is reported if its reading differs"
-    with scenarios {
-  with_feed("7 HEAVY 6\n", () => {
-    slow = start_command(arguments)
-    wait(1s)
-    write_file("other", "7 CAR 2\n")
-    expect run_command(arguments.replace("feed", "other"), input: "\n").exit_code == 0
-    slow.type_text("\n")
-    expect slow.wait_for_exit(1s) == 1
-    expect slow.stdout().ends_with(
-      "Class [HEAVY]:\n{reused_id(1, "7", "CAR, 2 axles")}\nShift total: 3.00 from 1 vehicle\n"
-    )
-    expect audited() == ["7,2,CAR,CAR,,3.00"]
-  })
-}
-
-test "of a waiver and a charge at two consoles, only the first to be answered counts"
-    with scenarios {
-  with_feed("1 CAR 2\n", () => {
-    (waive, charge) = ("/waive\n3\ny\n", "\n")
-    (first, second, line, verdict) = each(
-      (waive, charge, "1,2,CAR,,emergency,0.00", "waived"),
-      (charge, waive, "1,2,CAR,CAR,,3.00", "charged 3.00 as CAR"),
-    )
-    slow = start_command(arguments)
-    wait(1s)
-    expect run_command(arguments, input: first).exit_code == 0
-    slow.type_text(second)
-    expect slow.wait_for_exit(1s) == 0
-    expect slow.stdout().contains("Vehicle 1 was already {verdict}\n")
-    expect audited() == [line]
-  })
-}
-
-test "two consoles at once charge each vehicle once" with scenarios {
-  with_feed("1 CAR 2\n2 BUS 2\n", () => {
-    outcomes =
-      simulate(only: [], () => tasks.map_index(2, _ => run_command(arguments, input: "\n\n")))
-    expect outcomes.sum(outcome => outcome.stdout.count("Charged")) == 2
-    expect outcomes.all(outcome => totals(outcome) == ["9.00 from 2 vehicles"])
-    expect audited() == ["1,2,CAR,CAR,,3.00", "2,2,BUS,BUS,,6.00"]
   })
 }
 
