@@ -1,4 +1,13 @@
 // These tests are about starting the console, its exit codes and a plain shift.
+//
+// Other tests of the whole program go in the file for their subject:
+// - what's typed: piped_answers, terminal_console, typed_ahead and failing_keyboard
+// - commands: fix and same
+// - readings: feed_files, pipe and used_ids
+// - the audit file: two_consoles and disk_failures
+// - any rule that changes what a shift is charged: shift_model, as well
+//
+// scenes.tests and main.fakes have the machines that they run on.
 import server/scenarios { CommandResult, read_file, run_command, write_file }
 import ./scenes {
   arguments, audited, help, lower_class_menu, output_for, totals, with_feed, write_audit,

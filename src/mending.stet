@@ -1,4 +1,5 @@
-// What a crash can leave at the end of the audit file, and how that's put right.
+// What a crash can leave at the end of the audit file, and how that's put right. audit.tests tries
+// it by opening such files.
 import csv
 import ./classes { Code, Money }
 import ./ledger { Entry }
