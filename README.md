@@ -1,14 +1,71 @@
 # Booth Class Override
 
-A toll booth attendant's console. For each vehicle it prints the class that the lane sensed, the
-axle count and the fare. The attendant confirms or corrects the class, and the charge is appended to
-the shift's audit file. A wrong charge can be put right later, and a fare can be waived.
+This is a console for the attendant at a toll booth. The lane's sensors guess each vehicle's class
+and count its axles. The console shows that guess with its fare, and the attendant confirms or
+corrects it. Each decision is added to the shift's audit file. A wrong charge can be put right
+later, and a fare can be waived.
 
-## Running it
+A *reading* is the line that the sensors write for one vehicle, such as `1041 CAR 2`. It has the
+vehicle's id, its sensed class and its axle count. The *feed* is the file or the pipe that the
+readings come through.
+
+## A short shift
+The sample feed has three vehicles. Build the console, and run it with their answers piped in:
 
     stet build
-    tmp/main --classes sample/classes.csv --sensors sample/sensors.txt --audit tmp/shift.csv
+    printf '\nbus\n1\ny\ncartr\ny\n' |
+      tmp/main --classes sample/classes.csv --sensors sample/sensors.txt --audit tmp/shift.csv
 
+An Enter confirms the first vehicle. `bus`, reason `1` and `y` lower the second, and `cartr` and `y`
+raise the third. Piped answers aren't echoed, so the screen shows this:
+
+    Press Enter to confirm, or type a class code. Commands: /total, /fix, /waive, /same, /quit
+    Vehicle 1041: sensed CAR (Car), 2 axles, fare 3.00
+    Class [CAR]:
+    Charged 3.00: vehicle 1041 as CAR
+    Vehicle 1042: sensed TRUCK (Rigid truck), 3 axles, fare 9.00
+    Class [TRUCK]:
+      1. Height misread (roof load, aerial)
+      2. Axles miscounted
+      3. Two vehicles sensed as one
+      4. Permit or exemption shown
+      5. Supervisor's instruction
+    Reason [1-5, or Enter to go back]:
+    Charge 6.00 as BUS (Bus or coach) instead of 9.00 as TRUCK? [y/n]
+    Charged 6.00: vehicle 1042 as BUS, sensed TRUCK
+    Vehicle 1043: sensed CAR (Car), 3 axles, fare 3.00
+    Class [CAR]:
+    Charge 4.50 as CARTR (Car with trailer) instead of 3.00 as CAR? [y/n]
+    Charged 4.50: vehicle 1043 as CARTR, sensed CAR
+    Shift total: 13.50 from 3 vehicles
+
+The audit file, tmp/shift.csv, then has these lines, with your own times:
+
+    time,vehicle,axles,sensed,charged,reason,fare
+    2027-01-07T10:08:45.701414Z,1041,2,CAR,CAR,,3.00
+    2027-01-07T10:08:45.703127Z,1042,3,TRUCK,BUS,height_misread,6.00
+    2027-01-07T10:08:45.704862Z,1043,3,CAR,CARTR,,4.50
+
+To answer for yourself, leave out the `printf` line and name a new audit file.
+
+## The files
+- **`--classes`** names the lane's class table. It's a CSV file with the columns
+  `code,name,max_axles,fare`, and has the lowest class first. An empty `max_axles` means any number.
+  A fare has up to two decimal places.
+- **`--sensors`** names the feed, in which each vehicle's id has to be unique in the shift. The
+  console stops when the feed ends, so a real booth needs [a live lane](#a-live-lane). Of a file,
+  only the lines that it had at the start are used. If it turns out to have changed, the console
+  stops and says so, and a restart reads it again. The feed can't be the pipe, the file or the
+  terminal that the answers come from, under any name, or the console doesn't start. With
+  `/dev/null` it just shows the total, whatever the input is.
+- **`--audit`** names the audit file. It's a CSV file with times in UTC, and a line for each charge,
+  change and waiver, but none for one that was refused or abandoned. A line's fare is the money that
+  moved, so a vehicle has paid the sum of its lines. A waiver has no class, so waiving vehicle 1042
+  after the shift above would add this:
+
+      2027-01-07T10:09:12.338920Z,1042,3,TRUCK,,unpaid,-6.00
+
+## Answering
 | At the class prompt | Does this |
 |-|-|
 | Enter | Charges the sensed class. |
@@ -19,23 +76,26 @@ the shift's audit file. A wrong charge can be put right later, and a fare can be
 | `/same` | Gives the vehicle the class and the reason of your last correction, after a y/n question. |
 | `/quit` | Shows the total and stops, without charging the waiting vehicle. |
 
-A lower class asks for a reason from a menu, and is refused if the vehicle has more axles than that
-class allows. Every correction ends with a y/n question. To continue a shift, run the same command
-again: vehicles that are in the audit file aren't charged again. A new shift takes a new audit file.
-If the file is moved during a shift, the console stops. Put it back before you restart.
+A *correction* gives a vehicle a class other than the sensed one, and always ends with a y/n
+question. A waiver isn't a correction. A class is *lower* than the sensed one if it's earlier in the
+table, or cheaper. A lower class asks for a reason from a menu, and is refused if the vehicle has
+more axles than that class allows. The total counts each vehicle once, and those that stand waived
+apart.
 
-A fix asks for a new class, or takes `/waive` or `/same`. Enter leaves the vehicle as it is, and so
-does the class that it has, even if that fare has changed in the table. The new class is judged
-against the sensed class and the measured axles, as a first charge is, and every change is
-confirmed. Then the console says what to give back or collect, and shows any waiting vehicle again.
+### Fixing a vehicle
+A fix asks for a new class, or takes `/waive` or `/same`. Enter leaves the vehicle as it is. So does
+`/waive` if it's already waived, or the class that it has, even if that fare has changed in the
+table. The new class is judged against the sensed class and the measured axles, as a first charge
+is, and every change is confirmed. Then the console says what to give back or collect, and shows any
+waiting vehicle again.
 
     Fixing vehicle 7: sensed TRUCK, 2 axles, paid 9.00 as TRUCK
     ...
     Changed vehicle 7 to 3.00 as CAR. Give back 6.00
 
-If another console has changed the vehicle in the meantime, the fix says so and writes nothing. The
-total counts each vehicle once, and those that stand waived apart.
+If another console has changed the vehicle in the meantime, the fix says so and writes nothing.
 
+### Repeating a correction
 Your last correction is the latest charge or fix that this console has written, since it started,
 with a class other than the sensed one. `/same` says what it was, and then does what typing its code
 does, without asking for the reason again.
@@ -46,13 +106,27 @@ does, without asking for the reason again.
 So a lower class is still refused if this vehicle has too many axles, and it shows the menu if the
 last correction had no reason. A higher class is recorded with no reason.
 
+### Typing ahead
 At a terminal you can type ahead. Whole lines that were entered before a vehicle was shown are
 dropped, but a half-typed line is kept, and its own Enter acts on all of it. An Enter too many,
 which comes before its question is on the screen, is ignored, and what you type after it is kept.
 
-A reading with the id, the class and the axles of one that has been charged is a repeat, and is
-shown as already charged, or as already waived. Any other reading with that id is shown as NOT
-CHARGED, and the lane carries on.
+### Piped answers
+Piped answers, and a terminal with `TERM=dumb`, get the *plain questions* that the short shift
+shows. Those take one answer to a line, with reasons given by number. Piped answers go to the
+vehicles that have no audit line yet, so after a restart give only the rest. A last answer needs no
+line break, unless it's blank. Then it's just the end of the input.
+
+## Readings that aren't asked about
+A reading that's malformed or has an unknown class is shown as NOT CHARGED, and gets no audit line.
+One with the id, the class and the axles of a vehicle in the audit file is a *repeat*, and is shown
+as already charged, or as already waived. Any other reading with that id is shown as NOT CHARGED.
+The lane carries on after all of those, and ignores blank lines.
+
+## Stopping and restarting
+To continue a shift, run the same command again. Vehicles that are in the audit file aren't charged
+again, so a new shift takes a new audit file. If the file is moved during a shift, the console
+stops. Put it back before you restart.
 
 When the console stops, it lists the lines that it has taken from a pipe and not finished with,
 since a restarted console won't get them. In a live lane, later lines stay in the pipe for it.
@@ -60,13 +134,9 @@ since a restarted console won't get them. In a live lane, later lines stay in th
     LEFT WAITING: 2 HEAVY 6
     LEFT WAITING: 3 BU (cut short)
 
-Answers can also be piped in, one to a line, with reasons given by number:
-
-    printf '\nbus\n1\ny\ncartr\ny\n' |
-      tmp/main --classes sample/classes.csv --sensors sample/sensors.txt --audit tmp/piped.csv
-
-Piped answers go to the vehicles that are still uncharged, so after a restart give only the rest. A
-last answer needs no line break, unless it's blank: then it's just the end of the input.
+The exit code is 0 normally, 1 if a reading couldn't be used, 2 if the console couldn't start, 3 if
+the audit file, the sensors or the input failed during the shift, and 101 if the output couldn't be
+written.
 
 ## A live lane
 Before the sensors start, make a named pipe for them, and start a process that holds it open for
@@ -83,43 +153,34 @@ the console, and restart it in the same way:
 Leave the `sleep` running until the lane closes, and then end it with `kill`. If the pipe fills up
 while there's no console, the sensors wait.
 
-## The files
-- **`--classes`** is a CSV file with the columns `code,name,max_axles,fare`, lowest class first. An
-  empty `max_axles` means any number. A fare has up to two decimal places.
-- **`--sensors`** has a line such as `1041 CAR 2` for each vehicle: an id that's unique in the
-  shift, the sensed class and the axle count. The console stops when this ends, so set up a live
-  lane as above. Of a file, only the lines that it had at the start are used. If it turns out to
-  have changed, the console stops and says so, and a restart reads it again. It can't be the pipe,
-  the file or the terminal that the answers come from, under any name, or the console doesn't start.
-  With `/dev/null` it just shows the total, whatever the input is.
-- **`--audit`** is a CSV file with a line for each charge, change and waiver, and times in UTC. A
-  line's fare is the money that moved, so a vehicle has paid the sum of its lines. A waiver has no
-  class.
-
-      time,vehicle,axles,sensed,charged,reason,fare
-      2027-01-07T10:08:45.701414Z,1042,3,TRUCK,BUS,height_misread,6.00
-      2027-01-07T10:09:12.338920Z,1042,3,TRUCK,,unpaid,-6.00
-
-The exit code is 0 normally, 1 if a sensor line couldn't be used, 2 if the console couldn't start,
-3 if the audit file, the sensors or the input failed during the shift, and 101 if the output
-couldn't be written.
-
 ## Limits
+### The audit file
 - A console that's started without its audit file takes it for a new shift, and charges a feed
   file's vehicles again.
-- A new vehicle with the same id, class and axles as a charged one is taken for a repeat.
 - Damage to the audit file's end that looks like a crash is removed and quoted, so those vehicles
   can be charged or fixed again. That includes a last fare that was edited to `2` and saved with no
   line break.
 - A console from before `/fix` and `/waive` refuses a file that has a waiver or money given back.
+
+### The feed
+- A new vehicle with the same id, class and axles as one in the audit file is taken for a repeat.
 - The console stops when the feed ends. So to fix a feed file's last vehicle, restart it with
   another vehicle in the file, or at a terminal with the sensors on a pipe.
 - A feed file's last line is believed without a line break, even if it was cut off in an axle count.
-- Charging goes on when the output can't be written.
+- Sensors on the console's own terminal aren't refused if standard input was opened as `/dev/tty`
+  and they're given by the terminal's other name, such as `/dev/pts/3`.
+
+### Restarting with a pipe
 - A console that's ended by a signal can't give the LEFT WAITING list, so the readings that it had
   taken from a pipe are lost. Ctrl-C is a signal in an empty lane, or at a plain question.
-- A change can be written and never shown, if a signal comes or the audit file is moved during the
-  write. A restart shows only what the vehicle has now paid, and not that a refund is still owed.
+- Without the process that holds a live lane's pipe open, a restart can lose the queue. Sensors that
+  write while no console is running get SIGPIPE or an error, and that reading is lost. Once they die
+  or close the pipe, so are all the lines that were in it. None of those is charged or listed.
+- If the sensors finish a line that was listed as cut short, the next console takes the rest of it
+  for a whole line. So if they pause between `10` and `42 CAR 2` while the console is restarted, it
+  asks about vehicle 42. Sensors that write each line at once never cause this.
+
+### Typing ahead
 - With a queue, a second Enter more than about 0.15 s after the first charges the next vehicle. So
   does one that was meant to follow a whole line that was typed ahead, and dropped.
 - If `/waive` and two Enters arrive together, the second is ignored. A `y` that was meant to confirm
@@ -128,14 +189,11 @@ couldn't be written.
   that's pressed while `/total` is slow charges the waiting vehicle.
 - Keys that arrive with the Enter that empties the lane aren't shown until the next question, and a
   later Backspace can't erase them before then. They're still the start of your next line.
-- Sensors on the console's own terminal aren't refused if standard input was opened as `/dev/tty`
-  and they're given by the terminal's other name, such as `/dev/pts/3`.
-- Without the process that holds a live lane's pipe open, a restart can lose the queue. Sensors that
-  write while no console is running get SIGPIPE or an error, and that reading is lost. Once they die
-  or close the pipe, so are all the lines that were in it. None of those is charged or listed.
-- If the sensors finish a line that was listed as cut short, the next console takes the rest of it
-  for a whole line. So if they pause between `10` and `42 CAR 2` while the console is restarted, it
-  asks about vehicle 42. Sensors that write each line at once never cause this.
+
+### What the screen may not show
+- Charging goes on when the output can't be written.
+- A change can be written and never shown, if a signal comes or the audit file is moved during the
+  write. A restart shows only what the vehicle has now paid, and not that a refund is still owed.
 
 ## What's proved
 - Nothing is charged, changed or waived until the attendant has been shown the vehicle and has

@@ -3,8 +3,10 @@ import contextlib
 import os
 import pathlib
 import pty
+import re
 import select
 import subprocess
+import textwrap
 import time
 
 PROGRAM = os.path.abspath(os.environ["PROGRAM"])
@@ -27,6 +29,19 @@ def audited(path="shift.csv"):
 
 def audited_ids(path="shift.csv"):
     return [line.split(",")[0] for line in audited(path)]
+
+
+def shown_in_readme(title):
+    """Returns the lines of each indented block in that section of README.md."""
+    section = (PROJECT / "README.md").read_text().split(f"\n## {title}\n")[1].split("\n## ")[0]
+    return [textwrap.dedent(block).splitlines() for block in re.findall(r"(?m)(?:^    .*\n)+", section)]
+
+
+def lay_out_as_built():
+    """Makes the working folder look as the project does after `stet build`."""
+    os.mkdir("tmp")
+    os.symlink(PROGRAM, "tmp/main")
+    os.symlink(PROJECT / "sample", "sample")
 
 
 class Console:

@@ -8,12 +8,11 @@ import signal
 import subprocess
 import tempfile
 
-from harness import PATIENCE, PROGRAM, PROJECT, audited_ids, through_pipes
+from harness import PATIENCE, audited_ids, lay_out_as_built, shown_in_readme, through_pipes
 
 SCRATCH = os.getcwd()
 
-SECTION = (PROJECT / "README.md").read_text().split("## A live lane\n")[1].split("\n## ")[0]
-*SET_UP, START = [line.strip() for line in SECTION.splitlines() if line.startswith("    ")]
+SET_UP, [START] = shown_in_readme("A live lane")
 AUDIT = "tmp/live.csv"
 
 
@@ -21,9 +20,7 @@ AUDIT = "tmp/live.csv"
 def new_lane():
     """Runs the set-up in a new folder, and afterward ends whatever that left running."""
     os.chdir(tempfile.mkdtemp(dir=SCRATCH))
-    os.mkdir("tmp")
-    os.symlink(PROGRAM, "tmp/main")
-    os.symlink(PROJECT / "sample", "sample")
+    lay_out_as_built()
     shell = subprocess.Popen(["sh", "-ec", "\n".join(SET_UP)], start_new_session=True)
     try:
         assert shell.wait(PATIENCE) == 0
