@@ -119,9 +119,9 @@ line break, unless it's blank. Then it's just the end of the input.
 
 ## Readings that aren't asked about
 A reading that's malformed or has an unknown class is shown as NOT CHARGED, and gets no audit line.
-One with the id, the class and the axles of a vehicle in the audit file is a *repeat*, and is shown
-as already charged, or as already waived. Any other reading with that id is shown as NOT CHARGED.
-The lane carries on after all of those, and ignores blank lines.
+One with the id, the sensed class and the axles of a vehicle in the audit file is a *repeat*, and is
+shown as already charged, or as already waived. Any other reading with that id is shown as NOT
+CHARGED. The lane carries on after all of those, and ignores blank lines.
 
 ## Stopping and restarting
 To continue a shift, run the same command again. Vehicles that are in the audit file aren't charged
@@ -196,89 +196,104 @@ while there's no console, the sensors wait.
   write. A restart shows only what the vehicle has now paid, and not that a refund is still owed.
 
 ## What's proved
+`stet prove` proves these for every input, as far as the next section says.
+
+### Answers
 - Nothing is charged, changed or waived until the attendant has been shown the vehicle and has
   answered. Enter charges only the sensed class, and in a fix changes nothing. A typed code gives
   only the class in the lane's table that has that code, or else the one class whose code starts
   that way. Only `/waive`, or a start of it, waives a fare.
-- `/same`, or a start of it, shows the last correction and gives only its class. If that correction
-  had a reason, `/same` never records a different one.
-- The last correction is the latest charge or fix, to a class other than the sensed one, whose line
-  this console has written and synced since it started.
-- A class that's earlier in the table than the sensed one, or cheaper, is never charged without a
-  reason that the attendant chose or repeated with `/same`, nor when the measured axles exceed its
-  maximum. The order, the fares and the maximums are those of the table's rows, and the axles are
-  those in the sensor line. A fix is held to the same, by the sensed class and the axles on the
-  vehicle's latest audit line.
-- Every waiver has one of the waiver's reasons, which the attendant chose.
 - A correction, a change or a waiver is written only after a yes to that very one. Neither the yes
   nor the reason can be left over from an earlier attempt, except for the reason that `/same`
   repeats.
 - In piped answers and at the plain questions, a blank line is an Enter only if it has its line
   break, and only a line that says `y` or `yes` is a yes. At a terminal's own questions, an answer
   is only ever one that the prompt library gave. What it does at the input's end is only tested.
+- `/same`, or a start of it, shows the last correction and gives only its class. If that correction
+  had a reason, `/same` never records a different one.
+- The last correction is the latest charge or fix, to a class other than the sensed one, whose line
+  this console has written and synced since it started.
+
+### Classes and money
+- A class that's earlier in the table than the sensed one, or cheaper, is never charged without a
+  reason that the attendant chose or repeated with `/same`, nor when the measured axles exceed its
+  maximum. The order, the fares and the maximums are those of the table's rows, and the axles are
+  those in the sensor line. A fix is held to the same, by the sensed class and the axles on the
+  vehicle's latest audit line.
+- Every waiver has one of the waiver's reasons, which the attendant chose.
 - Once a line has been written, its vehicle's lines add up to the fare of its new class, or to 0.00
   if it's waived. No change gives back more than the vehicle had paid.
 - A change is written only if the vehicle still has the number of lines, the sum, the reading and
   the class that it had when it was reopened.
+
+### Readings
 - A vehicle is shown as already charged or waived only if the latest audit entry with its id has its
   sensed class and its axles. It's refused for its id only if that entry has a different reading.
 - Unless a line that the feed gives is blank or is shown as NOT CHARGED, the console doesn't move on
   from it until that very reading has been written to the audit file or found there.
 - If the console stops before the feed ends, and isn't killed by a signal, it lists the lines that
   it holds as left waiting. That it holds the right ones is only tested.
+
+### The audit file
 - A charge, a change or a waiver is shown only after its audit entry has been written and synced.
   That entry has the vehicle's id, its axles, the sensed and charged classes, the reason and the
   money that's due.
 - Each shift total is the sum of the fares in the rows that were just read from the audit file,
   without any unfinished last line. It counts each vehicle once, as waived if its latest row is a
-  waiver. Mending the file removes no row before the last, nor one that has its line break unless
-  there are zeros in the file.
+  waiver.
+- When the console mends what a crash left in the file, it removes no row before the last, nor one
+  that has its line break unless there are zeros in the file.
 - Except by a fix, a running console never writes another line for a vehicle that it has written or
   read in the audit file, whatever happens to that file. It reads the file when it starts.
 
 ## Where the proofs stop
-- At the CSV library: they're about the rows that it reads, and the entry that it's given to write.
-- At the prompt library's answers, or the bytes that a plain question reads, and at the notice
-  that's handed over to be printed. They don't cover that keys which were typed ahead get to the
-  question, the wording on the screen, or that it gets there. So it's only tested that the menu and
-  the y/n question show the reason, class and fare that get written.
-- At the console's copy of the audit file. A total is proved to come from the file itself. But what
-  a vehicle has paid, and whether it has already been charged or changed, come from the copy. That
-  the copy keeps up with another console, or with an edit, is only tested.
-- At the disk. They take a sync at its word, and say nothing of a crash. Between totals, the console
+- They stop at the CSV library. They're about the rows that it reads, and the entry that it's given
+  to write.
+- They start at the prompt library's answers, or the bytes that a plain question reads, and end at
+  the notice that's handed over to be printed. They don't cover that keys which were typed ahead get
+  to the question, the wording on the screen, or that it gets there. So it's only tested that the
+  menu and the y/n question show the reason, class and fare that get written.
+- Most are about the console's copy of the audit file. A total is proved to come from the file
+  itself. But what a vehicle has paid, and whether it has already been recorded or changed, come
+  from the copy. That the copy keeps up with another console, or with an edit, is only tested.
+- They take the disk's sync at its word, and say nothing of a crash. Between totals, the console
   trusts the file's identity, size and times to show whether it has changed.
-- At a restart. The audit file is the only record, so a console that's started on a file that has
-  lost lines, or with none, will charge those vehicles again, or not know of their changes.
+- They don't reach across a restart. The audit file is the only record, so a console that's started
+  on a file that has lost lines, or with none, will charge those vehicles again, or not know of
+  their changes.
 
 ## What's checked as it runs
-- Before each vehicle, charge, fix and total, that the audit file is still there, and if it has
-  changed, that each vehicle still has as many lines as the console knew of, and that they don't add
-  up to less than nothing. If not, the console stops.
-- That each line read from a feed file is the one that the file had there at the start. If not, the
-  console stops.
-- That codes and ids are well formed, that no fare is negative, and that the total doesn't overflow.
+- Before each vehicle, charge, fix and total, the console checks that the audit file is still there.
+  If the file has changed, each vehicle must still have as many lines as the console knew of, and
+  they mustn't add up to less than nothing. Otherwise the console stops.
+- Each line that's read from a feed file must be the one that the file had there at the start.
+  Otherwise the console stops.
+- The console checks that codes and ids are well formed, that no class's fare is negative, and that
+  the total doesn't overflow.
 
 ## What's only tested
-- That an audit line reads back as it was written, and that the file stays right through kills,
-  power cuts, a failing disk, two consoles at once and a shift of 50,000 vehicles. A file that's
-  moved or loses lines under two consoles is compared with a simple model.
-- That a valid table, reading, audit file or answer is accepted, and that a class that's allowed
-  does get charged.
-- That `/fix` reopens the id that was typed, that choosing what a vehicle already has leaves it
-  unchanged, and that vehicles wait during a fix.
-- That `/same` does repeat a correction when there is one, skips the menu if that had a reason, and
-  shows the help in an empty lane.
-- That the amounts on the screen, to take and to give back, add up to the total.
-- That mending removes a last line only if a crash could have left it.
-- That at a terminal, lines that were entered before a vehicle was shown don't answer for it, and
-  that a half-typed line is kept whole, even after an Enter too many.
-- That every line taken from a pipe is charged, reported or listed, in order, and that the pipe is
-  left at the start of a line, even after a kill.
-- That in a live lane that's set up by the commands above, `/quit` and a restart lose no reading.
-- That a feed file that's rewritten gives no reading that it didn't have at the start.
-- That a keyboard or a feed that fails during a shift stops the console, and charges nothing more.
-  So does a feed file that has changed by its end, or a pipe that ends in the middle of a line.
-- That the console doesn't start with the sensors on standard input.
-- The command line and its exit codes, splitting the feed into lines, Tab completion, turning keys
-  into answers, and the wording on the screen. Whole shifts are compared with a simple model, and
-  some are run at a real terminal.
+`stet test --scripts` tries these on examples and generated inputs. None of them is proved.
+
+- An audit line reads back as it was written, and the file stays right through kills, power cuts, a
+  failing disk, two consoles at once and a shift of 50,000 vehicles. A file that's moved or loses
+  lines under two consoles is compared with a simple model.
+- A valid table, reading, audit file or answer is accepted, and a class that's allowed does get
+  charged.
+- `/fix` reopens the id that was typed, choosing what a vehicle already has leaves it unchanged, and
+  vehicles wait during a fix.
+- `/same` does repeat a correction when there is one, skips the menu if that had a reason, and shows
+  the help in an empty lane.
+- The amounts on the screen, to take and to give back, add up to the total.
+- Mending removes a last line only if a crash could have left it.
+- At a terminal, lines that were entered before a vehicle was shown don't answer for it, and a
+  half-typed line is kept whole, even after an Enter too many.
+- Every line that's taken from a pipe is charged, waived, reported or listed, in order, and the pipe
+  is left at the start of a line, even after a kill.
+- In a live lane that's set up by the commands above, `/quit` and a restart lose no reading.
+- A feed file that's rewritten gives no reading that it didn't have at the start.
+- A keyboard or a feed that fails during a shift stops the console, and charges nothing more. So
+  does a feed file that has changed by its end, or a pipe that ends in the middle of a line.
+- The console doesn't start with the sensors on standard input.
+- Tests also cover the command line and its exit codes, splitting the feed into lines, Tab
+  completion, turning keys into answers, and the wording on the screen. Whole shifts are compared
+  with a simple model, some are run at a real terminal, and the short shift is run as it's shown.
